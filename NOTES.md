@@ -1,0 +1,16 @@
+# Notes
+
+## Open questions about the spec
+- **How does a feed analysis become mass?** The spec gives no fouling model. Here the analysis says how many mg of each kind a liter of feed *leaves behind*, and the day's estimate is that times the flow. A lab's raw concentration has to be scaled by the part that sticks before it's logged.
+- **How much more does a chemistry remove of its target?** The target is treated as if washed twice: the stated fraction goes, and then that fraction of what's left. So 60% takes 84% of the target, and no fraction can take more than all. Acid targets scale, alkaline silt, and biocide biofilm.
+- **What if the target isn't one of the chosen kinds?** It's left alone, like any kind that wasn't chosen.
+- **When is a vessel due?** When it has reached a limit that the operator gives, for one kind or for the three together. There are no default limits.
+
+## Rules that must always hold
+1. No vessel's deposit of any kind ever goes below zero.
+2. A cleaning never removes more than was there.
+3. After every event, the vessels' deposits of each kind add up to the train's recorded total of that kind.
+4. What a day adds across all vessels is exactly the day's estimate, and each vessel gets its share by flow.
+5. A cleaning leaves the vessels that it didn't name unchanged.
+6. An event that's refused changes nothing.
+7. A vessel that has reached a limit is always called due, and no other is.
