@@ -115,6 +115,11 @@ pub fn Day.split(self) -> Split? {
     }
 
     liters = try liters.checked_add(flow.units)
+    prove liters <= @liters()
+    prove every kind: Kind {
+      @feed.nanograms(kind, liters) <= @feed.nanograms(kind, @liters())
+    }
+
     so_far = try @feed.left_by(liters)
     shares[name] = so_far.minus(estimate)
     estimate = so_far

@@ -4,9 +4,13 @@ must not panic
 
 import maps
 import ./deposit { Deposit, Kind }
+import ./filtration { Day }
 
 // Why the ledger refused an event. A refused event changes nothing.
-pub type Refusal = duplicate_vessel(Text)
+pub type Refusal =
+  | duplicate_vessel(Text)
+  | unknown_vessel(Text)
+  | too_large  // A day's liters, or the train's milligrams of one kind, wouldn't fit in an Int.
 
 // The vessels are kept by name, in the order in which they were added.
 pub type Ledger { pub readonly vessels: Map<Text, Deposit>, pub readonly total: Deposit }
@@ -34,4 +38,82 @@ pub fn Ledger.add_vessel(edit self, name: Str) {
 
   if @vessels.has(name) { fail Refusal.duplicate_vessel(name) }
   @vessels[name] = Deposit {}
+}
+
+fn Ledger.check_has(self, names: [Text]) {
+  claim succeeds == every name in names { @vessels.has(name) }
+
+  for name in names {
+    if not @vessels.has(name) { fail Refusal.unknown_vessel(name) }
+  }
+}
+
+// Adds a day's estimate to the vessels that had flow, and returns that estimate.
+pub fn Ledger.record_day(edit self, day: Day) -> Deposit {
+  spec before = old self
+
+  claim succeeds
+    == ((every name, _ in day.flows { before.vessels.has(name) })
+      and day.can_be_counted()
+      and every kind: Kind {
+        before.total.mass(kind) + day.estimate(kind) <= Int.max_value()
+      })
+
+  claim if fails { identical(self, before) }
+
+  // Across all vessels, the day adds exactly its estimate.
+  claim if succeeds {
+    every kind: Kind {
+      sum_of(@vessels, kind) - sum_of(before.vessels, kind) == day.estimate(kind)
+        and result.mass(kind) == day.estimate(kind)
+    }
+  }
+
+  // Each vessel gains the share of its own flow, and one that was offline gains nothing.
+  claim if succeeds {
+    every name, flow in day.flows {
+      every kind: Kind {
+        day.feed.is_fair_share(
+          kind,
+          flow,
+          @vessels[name].mass(kind) - before.vessels[name].mass(kind),
+        )
+      }
+    }
+  }
+
+  claim every name: Text {
+    day.flows.has(name) or @vessels.get(name) == before.vessels.get(name)
+  }
+
+  @check_has(day.flows.keys())
+  split = day.split() else fail Refusal.too_large
+  total = @total.plus(split.estimate) else fail Refusal.too_large
+
+  for name, share in split.shares {
+    invariant every kind: Kind {
+      sum_of(@vessels, kind) + _rest.entry_list().sum(entry => entry.value.mass(kind))
+        == total.mass(kind)
+    }
+
+    invariant every each: Text { @vessels.has(each) == before.vessels.has(each) }
+    invariant every each: Text {
+      if split.shares.has(each) and not _rest.has(each) {
+        @vessels.get(each) == before.vessels[each].plus(split.shares[each])
+      } else {
+        @vessels.get(each) == before.vessels.get(each)
+      }
+    }
+
+    // No vessel holds more than the train, whose new total fits.
+    prove every kind: Kind { @vessels[name].mass(kind) <= sum_of(@vessels, kind) }
+    prove every kind: Kind {
+      sum_of(@vessels, kind) + share.mass(kind) <= total.mass(kind)
+    }
+
+    @vessels[name] = @vessels[name].plus(share) else never
+  }
+
+  @total = total
+  split.estimate
 }

@@ -1,3 +1,5 @@
+import ./filtration { Feed, Flow }
+
 fn train_of(names: [Str]) -> Ledger {
   var ledger = Ledger()
   for name in names { ledger.add_vessel(name) }
@@ -12,3 +14,37 @@ test "vessels start clean, and keep their order" {
 }
 
 test "two vessels can't share a name" { expect train_of(["A", "A"]) fails :duplicate_vessel("A") }
+
+fn day_of(feed: Feed, take flows: List<(Text, Flow)>) -> Day {
+  Day { feed, flows: Map.of_pairs(flows) }
+}
+
+test "days build up in the vessels that had flow" {
+  var ledger = train_of(["A", "B", "C"])
+  added = ledger.record_day(day_of(Feed { scale: 1, silt: 0.1 }, [("B", 1), ("A", 3)]))
+  expect added == Deposit { scale: 4000, silt: 400 }
+
+  _ = ledger.record_day(day_of(Feed { scale: 1, biofilm: 0.01 }, [("B", 2)]))
+  expect ledger.vessels.values() == [
+    Deposit { scale: 3000, silt: 300 },
+    Deposit { scale: 3000, silt: 100, biofilm: 20 },
+    Deposit {},
+  ]
+  expect ledger.total == Deposit { scale: 6000, silt: 400, biofilm: 20 }
+}
+
+test "a day that names an unknown vessel adds nothing to the others" {
+  var ledger = train_of(["A"])
+  expect ledger.record_day(day_of(Feed { scale: 1 }, [("A", 1), ("Z", 1)])) fails :unknown_vessel(
+    "Z"
+  )
+  expect ledger == train_of(["A"])
+}
+
+test "a day is refused if the train's total couldn't hold it" {
+  var ledger = train_of(["A", "B"])
+  _ = ledger.record_day(day_of(Feed { silt: 1 }, [("A", 9_223_372_036_854_775.807)]))
+  full = ledger
+  expect ledger.record_day(day_of(Feed { scale: 1, silt: 1 }, [("B", 0.001)])) fails :too_large
+  expect ledger == full
+}
