@@ -3,6 +3,7 @@
 must not panic
 
 import maps
+import ./cleaning { Cleaning }
 import ./deposit { Deposit, Kind }
 import ./filtration { Day }
 
@@ -116,4 +117,52 @@ pub fn Ledger.record_day(edit self, day: Day) -> Deposit {
 
   @total = total
   split.estimate
+}
+
+// Cleans the vessels that `cleaning` names, and returns what was removed from them all.
+pub fn Ledger.clean(edit self, cleaning: Cleaning) -> Deposit {
+  spec before = old self
+
+  claim succeeds == every name in cleaning.vessels { before.vessels.has(name) }
+  claim if fails { identical(self, before) }
+  claim if succeeds {
+    every name in cleaning.vessels {
+      every kind: Kind {
+        @vessels[name].mass(kind) == cleaning.leaves(kind, before.vessels[name].mass(kind))
+      }
+    }
+  }
+
+  claim if succeeds {
+    every kind: Kind {
+      result.mass(kind) == before.total.mass(kind) - @total.mass(kind)
+    }
+  }
+
+  // No vessel gets dirtier, and those that aren't named don't change.
+  claim every name, deposit in before.vessels { deposit.covers(@vessels[name]) }
+  claim every name: Text {
+    cleaning.vessels.has(name) or @vessels.get(name) == before.vessels.get(name)
+  }
+
+  @check_has(cleaning.vessels.keys())
+  total_before = @total
+  for name in cleaning.vessels {
+    invariant every kind: Kind { @total.mass(kind) == sum_of(@vessels, kind) }
+    invariant total_before.covers(@total)
+    invariant every each: Text { @vessels.has(each) == before.vessels.has(each) }
+    invariant every each, deposit in before.vessels {
+      if cleaning.vessels.has(each) and not _rest.has(each) {
+        @vessels[each] == deposit.minus(cleaning.removed_from(deposit))
+      } else {
+        @vessels[each] == deposit
+      }
+    }
+
+    removed = cleaning.removed_from(@vessels[name])
+    @total = @total.minus(removed)
+    @vessels[name] = @vessels[name].minus(removed)
+  }
+
+  total_before.minus(@total)
 }

@@ -48,3 +48,35 @@ test "a day is refused if the train's total couldn't hold it" {
   expect ledger.record_day(day_of(Feed { scale: 1, silt: 1 }, [("B", 0.001)])) fails :too_large
   expect ledger == full
 }
+
+// Each vessel holds 1,000 mg of each kind.
+fn fouled_train() -> Ledger {
+  var ledger = train_of(["A", "B", "C"])
+  feed = Feed { scale: 1, silt: 1, biofilm: 1 }
+  _ = ledger.record_day(day_of(feed, [("A", 1), ("B", 1), ("C", 1)]))
+  ledger
+}
+
+fn acid_wash(vessels: [Text]) -> Cleaning {
+  Cleaning {
+    chemistry: :acid,
+    fraction: 0.5,
+    kinds: Set.of([Kind.scale, Kind.silt]),
+    vessels: Set.of(vessels),
+  }
+}
+
+test "a cleaning changes only the vessels that it names" {
+  var ledger = fouled_train()
+  expect ledger.clean(acid_wash(["C", "A"])) == Deposit { scale: 1500, silt: 1000 }
+
+  cleaned = Deposit { scale: 250, silt: 500, biofilm: 1000 }
+  expect ledger.vessels.values() == [cleaned, fouled_train().vessels["B"], cleaned]
+  expect ledger.total == Deposit { scale: 1500, silt: 2000, biofilm: 3000 }
+}
+
+test "a cleaning that names an unknown vessel cleans none" {
+  var ledger = fouled_train()
+  expect ledger.clean(acid_wash(["A", "Z"])) fails :unknown_vessel("Z")
+  expect ledger == fouled_train()
+}
