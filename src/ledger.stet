@@ -166,3 +166,21 @@ pub fn Ledger.clean(edit self, cleaning: Cleaning) -> Deposit {
 
   total_before.minus(@total)
 }
+
+// Puts a new vessel in the place of the one with this name, and returns what the old one held.
+pub fn Ledger.swap_vessel(edit self, name: Str) -> Deposit {
+  claim succeeds == (old @vessels).has(name)
+  claim if fails { identical(self, old self) }
+  claim if succeeds {
+    @vessels.get(name) == Deposit {} and (old @vessels).get(name) == result
+  }
+
+  claim every other: Text {
+    other == name or @vessels.get(other) == (old @vessels).get(other)
+  }
+
+  removed = @vessels.get(name) else fail Refusal.unknown_vessel(name)
+  @total = @total.minus(removed)
+  @vessels[name] = Deposit {}
+  removed
+}

@@ -80,3 +80,12 @@ test "a cleaning that names an unknown vessel cleans none" {
   expect ledger.clean(acid_wash(["A", "Z"])) fails :unknown_vessel("Z")
   expect ledger == fouled_train()
 }
+
+test "a swapped vessel is clean, keeps its place, and takes its deposit out of the total" {
+  var ledger = fouled_train()
+  fouled = Deposit { scale: 1000, silt: 1000, biofilm: 1000 }
+  expect ledger.swap_vessel("A") == fouled
+  expect ledger.vessels.values() == [Deposit {}, fouled, fouled]
+  expect ledger.total == Deposit { scale: 2000, silt: 2000, biofilm: 2000 }
+  expect ledger.swap_vessel("Z") fails :unknown_vessel("Z")
+}
