@@ -1,0 +1,171 @@
+// Reads one line of a season's log. README.md describes the format.
+
+must not panic
+
+import time { Date }
+import ./cleaning { Chemistry, Cleaning, Fraction, Ratio }
+import ./deposit { Kind }
+import ./due { Limit, Limits, Measure }
+import ./filtration { Concentration, CubicMeters, Day, Feed, Flow, MilligramsPerLiter }
+
+pub type Event = day(Day) | clean(Cleaning) | swap(Text)
+pub type Entry = vessels(List<Text>) | limits(Limits) | event(Date, Event)
+
+pub type SyntaxError =
+  | expected(what: Text, found: Text?)  // `found` is none if the line left it out.
+  | repeated(Text)
+
+SyntaxError is Shown {
+  fn text(self) -> Text {
+    match self {
+      :expected(what, some(found)) => "expected {what}, but found \"{found}\""
+      :expected(what, none) => "expected {what}"
+      :repeated(word) => "\"{word}\" is given twice"
+    }
+  }
+}
+
+type Percent = Decimal(2)  // Its units are the same as a Ratio's.
+
+// Returns none for a line that's blank, or only a comment.
+pub fn parse_entry(line: Str) -> Entry? {
+  words = line.words().list()
+  comment_at = words.find_where(word => word.starts_with("#")) else words.size
+  if comment_at == 0 { return none }
+
+  (first, rest) = (words[0], words[1..comment_at])
+  match first {
+    "vessels" => :vessels(parse_names(rest).keys())
+    "limits" => :limits(parse_limits(rest))
+    else => {
+      date = Date.parse(first)
+        else fail SyntaxError.expected("vessels, limits or a date such as 2027-01-31", first)
+      :event(date, parse_event(rest))
+    }
+  }
+}
+
+fn parse_event(words: [Str]) -> Event {
+  match words {
+    ["day", ..] => :day(parse_day(words[1..]))
+    ["clean", ..] => :clean(parse_cleaning(words[1..]))
+    ["swap", name] => :swap(name)
+    ["swap", ..] => fail SyntaxError.expected("one vessel to swap", none)
+    [other, ..] => fail SyntaxError.expected("day, clean or swap", other)
+    [] => fail SyntaxError.expected("day, clean or swap", none)
+  }
+}
+
+// A name that's given twice is refused, since it's probably a slip for another vessel's.
+fn parse_names(words: [Str]) -> Set<Text> {
+  if words.is_empty() { fail SyntaxError.expected("at least one vessel", none) }
+
+  var names = Set<Text>()
+  for word in words {
+    if names.has(word) { fail SyntaxError.repeated(word) }
+    names.add(word)
+  }
+
+  names
+}
+
+// Reads one or more words such as A1=210.
+fn parse_pairs(words: [Str], form: Str) -> Map<Text, Text> {
+  if words.is_empty() { fail SyntaxError.expected(form, none) }
+
+  var pairs = Map<Text, Text>()
+  for word in words {
+    (name, some(value)) = word.cut_last('=') else fail SyntaxError.expected(form, word)
+    if pairs.has(name) { fail SyntaxError.repeated(name) }
+    pairs[name] = value
+  }
+
+  pairs
+}
+
+fn parse_kind(word: Str) -> Kind {
+  Kind.from_name(word) else fail SyntaxError.expected("scale, silt or biofilm", word)
+}
+
+// scale=60000 combined=100000
+fn parse_limits(words: [Str]) -> Limits {
+  var limits = Limits {}
+  for name, value in parse_pairs(words, "a limit such as scale=60000") {
+    measure = Measure.from_name(name)
+      else fail SyntaxError.expected("scale, silt, biofilm or combined", name)
+    limit = read_limit(value) else fail SyntaxError.expected("whole milligrams, 1 or more", value)
+    match measure {
+      :scale => limits.scale = limit
+      :silt => limits.silt = limit
+      :biofilm => limits.biofilm = limit
+      :combined => limits.combined = limit
+    }
+  }
+
+  limits
+}
+
+// scale=0.04 silt=0.02 biofilm=0.01 flows A1=210 A2=198.5
+fn parse_day(words: [Str]) -> Day {
+  flows_at = words.find_where(word => word == "flows")
+    else fail SyntaxError.expected("the word flows after the feed analysis", none)
+  feed = parse_feed(words[..flows_at])
+
+  var flows = Map<Text, Flow>()
+  for name, value in parse_pairs(words[flows_at + 1..], "a flow such as A1=210") {
+    flows[name] = read_flow(value)
+      else fail SyntaxError.expected("cubic meters, 0 or more, with up to 3 decimals", value)
+  }
+
+  Day { feed, flows }
+}
+
+// Every kind is required, so that one that was forgotten isn't counted as 0.
+fn parse_feed(words: [Str]) -> Feed {
+  pairs = parse_pairs(words, "a feed analysis such as scale=0.04")
+  for name, _ in pairs { _ = parse_kind(name) }
+
+  Feed {
+    scale: parse_concentration(pairs, :scale),
+    silt: parse_concentration(pairs, :silt),
+    biofilm: parse_concentration(pairs, :biofilm),
+  }
+}
+
+fn parse_concentration(pairs: Map<Text, Text>, kind: Kind) -> Concentration {
+  value =
+    pairs.get(kind.name) else fail SyntaxError.expected("{kind.name} in the feed analysis", none)
+  read_concentration(value)
+    else fail SyntaxError.expected("mg per liter, 0 or more, with up to 6 decimals", value)
+}
+
+// acid 60% scale,silt A1 A2
+fn parse_cleaning(words: [Str]) -> Cleaning {
+  [chemistry_name, percent, kind_names, ..] =
+    words else fail SyntaxError.expected("a cleaning such as acid 60% scale,silt A1 A2", none)
+  chemistry = Chemistry.from_name(chemistry_name)
+    else fail SyntaxError.expected("acid, alkaline or biocide", chemistry_name)
+  fraction = read_percent(percent)
+    else fail SyntaxError.expected("0% to 100%, with up to 2 decimals", percent)
+
+  var kinds = Set<Kind>()
+  for name in kind_names.split(',') {
+    kind = parse_kind(name)
+    if kinds.has(kind) { fail SyntaxError.repeated(name) }
+    kinds.add(kind)
+  }
+
+  Cleaning { chemistry, fraction, kinds, vessels: parse_names(words[3..]) }
+}
+
+fn read_limit(text: Str) -> Limit? { Limit.of(try text.to_int()) }
+fn read_flow(text: Str) -> Flow? { Flow.of(try CubicMeters.read(text)) }
+
+fn read_concentration(text: Str) -> Concentration? {
+  Concentration.of(try MilligramsPerLiter.read(text))
+}
+
+fn read_percent(text: Str) -> Fraction? {
+  percent = try Percent.read(try text.strip_suffix("%"))
+  Fraction.of(Ratio.units(percent.units))
+}

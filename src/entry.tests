@@ -1,0 +1,84 @@
+fn event_of(words: Str) -> Event {
+  some(:event(_, event)) = parse_entry("2027-01-31 {words}") else panic("that's an event")
+  event
+}
+
+fn error_of(line: Str) -> Text {
+  _ = parse_entry(line) catch e { return "{e}" }
+  "no error"
+}
+
+test "blank lines and comments hold no entry" {
+  expect parse_entry(each("", " \t\r", "# a note", "  #note")) is none
+}
+
+test "a comment starts at a word, so a name may have a # inside it" {
+  expect parse_entry("vessels PV#1\tPV#2 # the first stage\r") == :vessels(["PV#1", "PV#2"])
+}
+
+test "limits" {
+  expect parse_entry("limits silt=2") == :limits(Limits { silt: 2 })
+  expect parse_entry("limits combined=4 biofilm=3 scale=1")
+    == :limits(Limits { scale: 1, biofilm: 3, combined: 4 })
+}
+
+test "a day" {
+  flows: List<(Text, Flow)> = [("A", 210), ("B", 0.125)]
+  expect event_of("day silt=0.000002 scale=1.5 biofilm=0 flows A=210 B=0.125")
+    == :day(Day { feed: Feed { scale: 1.5, silt: 0.000002 }, flows: Map.of_pairs(flows) })
+}
+
+test "a cleaning" {
+  :clean(cleaning) = event_of("clean biocide 62.25% silt,biofilm B A") else panic("it's a cleaning")
+  expect cleaning.chemistry == :biocide and cleaning.fraction == 0.6225
+  expect cleaning.kinds.keys() == [:silt, :biofilm]
+  expect cleaning.vessels.keys() == ["B", "A"]
+}
+
+test "a swap" { expect event_of("swap A") == :swap("A") }
+
+test "mistakes in the train's setup" {
+  expect error_of("vessels") == "expected at least one vessel"
+  expect error_of("vessels A B A") == `"A" is given twice`
+  expect error_of("limits") == "expected a limit such as scale=60000"
+  expect error_of("limits rust=1") == `expected scale, silt, biofilm or combined, but found "rust"`
+  expect error_of("limits silt=0") == `expected whole milligrams, 1 or more, but found "0"`
+}
+
+test "mistakes in an event's start" {
+  expect error_of("2027-02-30 swap A")
+    == `expected vessels, limits or a date such as 2027-01-31, but found "2027-02-30"`
+  expect error_of("2027-01-31") == "expected day, clean or swap"
+  expect error_of("2027-01-31 wash") == `expected day, clean or swap, but found "wash"`
+  expect error_of("2027-01-31 swap A B") == "expected one vessel to swap"
+}
+
+test "mistakes in a day" {
+  day = "2027-01-31 day scale=1 silt=1"
+  expect error_of("{day} biofilm=1 A=1") == "expected the word flows after the feed analysis"
+  expect error_of("{day} flows A=1") == "expected biofilm in the feed analysis"
+  expect error_of("{day} biofilm=1 rust=1 flows A=1")
+    == `expected scale, silt or biofilm, but found "rust"`
+  expect error_of("{day} biofilm=1 flows A") == `expected a flow such as A1=210, but found "A"`
+  expect error_of("{day} biofilm=1 flows A=1 A=2") == `"A" is given twice`
+
+  bad = each("-1", "0.0000001", "1e30", "1,5", "nan", "")
+  expect error_of("{day} biofilm={bad} flows A=1")
+    == "expected mg per liter, 0 or more, with up to 6 decimals, but found \"{bad}\""
+  expect error_of("{day} biofilm=1 flows A={bad}")
+    == "expected cubic meters, 0 or more, with up to 3 decimals, but found \"{bad}\""
+}
+
+test "mistakes in a cleaning" {
+  clean = "2027-01-31 clean"
+  expect error_of("{clean} acid 5%") == "expected a cleaning such as acid 60% scale,silt A1 A2"
+  expect error_of("{clean} soap 5% silt A")
+    == `expected acid, alkaline or biocide, but found "soap"`
+  expect error_of("{clean} acid 5% silt, A") == `expected scale, silt or biofilm, but found ""`
+  expect error_of("{clean} acid 5% silt,silt A") == `"silt" is given twice`
+  expect error_of("{clean} acid 5% silt") == "expected at least one vessel"
+
+  bad = each("100.01%", "-1%", "0.5", "0.001%", "%")
+  expect error_of("{clean} acid {bad} silt A")
+    == "expected 0% to 100%, with up to 2 decimals, but found \"{bad}\""
+}
