@@ -13,6 +13,16 @@ pub type Refusal =
   | unknown_vessel(Text)
   | too_large  // A day's liters, or the train's milligrams of one kind, wouldn't fit in an Int.
 
+Refusal is Shown {
+  fn text(self) -> Text {
+    match self {
+      :duplicate_vessel(name) => "there's already a vessel called \"{name}\""
+      :unknown_vessel(name) => "there's no vessel called \"{name}\""
+      :too_large => "the day's flow or the train's deposit is too large to count"
+    }
+  }
+}
+
 // The vessels are kept by name, in the order in which they were added.
 pub type Ledger { pub readonly vessels: Map<Text, Deposit>, pub readonly total: Deposit }
   // For each kind, the vessels add up to the train's recorded total.

@@ -1,0 +1,78 @@
+// Replays a season's log.
+
+must not panic
+
+import time { Date }
+import ./due { Limits }
+import ./entry { Entry, Event, SyntaxError, parse_entry }
+import ./ledger { Ledger, Refusal }
+
+// Where a log ends up. `limits` and `last_date` are none if it had no limits or no events.
+pub data Season { ledger: Ledger, limits: Limits? = none, last_date: Date? = none }
+
+pub type Problem =
+  | not_utf8
+  | syntax(SyntaxError)
+  | out_of_order(date: Date, previous: Date)
+  | refused(Refusal)
+
+Problem is Shown {
+  fn text(self) -> Text {
+    match self {
+      :not_utf8 => "the line isn't UTF-8"
+      :syntax(error) => "{error}"
+      :out_of_order(date, previous) => "{date} is earlier than the event before it, on {previous}"
+      :refused(refusal) => "{refusal}"
+    }
+  }
+}
+
+pub data LogError { line_number: Int, problem: Problem }
+
+LogError is Shown {
+  fn text(self) -> Text { "line {@line_number}: {@problem}" }
+}
+
+const byte_order_mark = "\u{feff}"
+
+// Stops at the first mistake, since every estimate after a skipped event would be wrong.
+pub fn replay(log: [u8]) -> Season {
+  var season = Season { ledger: Ledger() }
+  for index, line in (log.strip_prefix(byte_order_mark) else log).split('\n').list() {
+    season.apply_line(line) catch problem { fail LogError { line_number: index + 1, problem } }
+  }
+
+  season
+}
+
+fn Season.apply_line(edit self, line: [u8]) {
+  text = line.utf8() else fail Problem.not_utf8
+  parsed = parse_entry(text) catch error { fail Problem.syntax(error) }
+  entry = parsed else return
+
+  // A cleaning takes a fraction of what's there by then, so the order of events matters.
+  if entry is :event(date, _) and @last_date is some(previous) and date < previous {
+    fail Problem.out_of_order(date, previous)
+  }
+
+  @apply(entry) catch refusal { fail Problem.refused(refusal) }
+}
+
+fn Season.apply(edit self, entry: Entry) {
+  match entry {
+    :vessels(names) => for name in names { @ledger.add_vessel(name) }
+    :limits(limits) => @limits = limits
+    :event(date, event) => {
+      record(edit @ledger, event)
+      @last_date = date
+    }
+  }
+}
+
+fn record(edit ledger: Ledger, event: Event) {
+  _ = match event {
+    :day(day) => ledger.record_day(day)
+    :clean(cleaning) => ledger.clean(cleaning)
+    :swap(name) => ledger.swap_vessel(name)
+  }
+}

@@ -1,0 +1,51 @@
+import ./deposit { Deposit }
+
+fn error_of(log: [u8]) -> Text {
+  _ = replay(log) catch e { return "{e}" }
+  "no error"
+}
+
+const sample = """
+  vessels A B  # the first stage
+  limits scale=1 silt=1
+
+  2027-01-01 day scale=1 silt=0.5 biofilm=0.1 flows A=3 B=1
+  2027-01-01 clean acid 50% scale,silt A
+  vessels C
+  2027-01-03 swap B
+  2027-01-03 day scale=0.001 silt=0 biofilm=0 flows B=1 C=2
+  limits silt=700
+  """
+
+test "events are applied in the log's order, and the last limits hold" {
+  season = replay(sample)
+  expect season.ledger.vessels.values()
+    == [Deposit { scale: 750, silt: 750, biofilm: 300 }, Deposit { scale: 1 }, Deposit { scale: 2 }]
+  expect season.limits == Limits { silt: 700 }
+  expect season.last_date == Date.of(2027, 1, 3)
+}
+
+test "a log that was saved on Windows reads the same" {
+  expect replay("\u{feff}" + sample.replace("\n", "\r\n")) == replay(sample)
+}
+
+test "a mistake is reported with its line" {
+  expect error_of("# note\n\nvessels") == "line 3: expected at least one vessel"
+  expect error_of("vessels A\nvessels A") == `line 2: there's already a vessel called "A"`
+  expect error_of("vessels A\n2027-01-01 swap a") == `line 2: there's no vessel called "a"`
+  expect error_of("vessels A\n2027-01-02 swap A\n2027-01-01 swap A")
+    == "line 3: 2027-01-01 is earlier than the event before it, on 2027-01-02"
+  expect error_of("vessels A\n2027-01-01 day scale=1e9 silt=0 biofilm=0 flows A=1e9")
+    == "line 2: the day's flow or the train's deposit is too large to count"
+  expect error_of(['\n', 0xff]) == "line 2: the line isn't UTF-8"
+}
+
+test "a damaged log is either replayed or refused at one of its lines" (position: u16, byte: u8?) {
+  var log = copy sample.bytes
+  at = Int(position) % log.size
+  if byte is some(new_byte) { log[at] = new_byte } else { log.truncate(at) }
+  _ = replay(log) catch e {
+    expect 1 <= e.line_number <= log.split('\n').count()
+    return
+  }
+}
