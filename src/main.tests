@@ -1,0 +1,74 @@
+// These tests run the real main on a simulated machine.
+import server/scenarios { CommandResult, run_command }
+
+const example: [u8] = embed "../examples/season.log"
+
+// Worked out by hand from the example's lines.
+const example_report = """
+  Estimated deposits in mg, as of 2027-01-07
+
+  vessel       scale   silt  biofilm  combined
+  A1           11584   8440     7375     27399
+  A2           25220  13610     6708     45538
+  A3            8800   4400     3300     16500
+  whole train  45604  26450    17383     89437
+
+  Due for cleaning, with the limits reached:
+  A2  scale, combined
+
+  """
+
+fn with_tool(scene: fn()) {
+  scenarios.run(main, autostart: false, files: [("season.log", example.utf8_lossy())], scene)
+}
+
+test "the example, from a file or from standard input" with scenarios {
+  with_tool(() => {
+    expected = CommandResult { stdout: example_report }
+    expect run_command("season.log") == expected
+    expect run_command("", input: example.utf8_lossy()) == expected
+    expect run_command("-", input: example.utf8_lossy()) == expected
+  })
+}
+
+test "having no limits isn't reported as having no vessel due" with scenarios {
+  with_tool(() => {
+    expect run_command("", input: "vessels A\nlimits silt=1").stdout
+      .ends_with("\nNo vessel is due for cleaning.\n")
+    expect run_command("", input: "").stdout == """
+      Estimated deposits in mg, before any event
+
+      vessel       scale  silt  biofilm  combined
+      whole train      0     0        0         0
+
+      The log sets no limits, so it can't say which vessels are due.
+
+      """
+  })
+}
+
+test "a log with a mistake prints no estimates" with scenarios {
+  with_tool(() => {
+    expect run_command("", input: "vessels A\n2027-01-01 swap B\n")
+      == CommandResult { exit_code: 1, stderr: "foulant: line 2: there's no vessel called \"B\"\n" }
+  })
+}
+
+test "a log that's missing" with scenarios {
+  with_tool(() => {
+    expect run_command("x")
+      == CommandResult { exit_code: 2, stderr: "foulant: \"x\": no such file or folder\n" }
+  })
+}
+
+test "a vessel's name can't send control codes to the terminal" with scenarios {
+  with_tool(() => {
+    name = "A\u{1b}[2J"
+    log = "vessels {name}\nlimits silt=1\n2027-01-01 day scale=0 silt=1 biofilm=0 flows {name}=1"
+    printed = run_command("", input: log).stdout
+    expect printed.count("A\u{fffd}[2J") == 2 and not printed.contains("\u{1b}")
+
+    refused = run_command("", input: "2027-01-01 swap {name}")
+    expect refused.exit_code == 1 and not refused.stderr.contains("\u{1b}")
+  })
+}
