@@ -14,3 +14,15 @@
 5. A cleaning leaves the vessels that it didn't name unchanged.
 6. An event that's refused changes nothing.
 7. A vessel that has reached a limit is always called due, and no other is.
+
+## Other rules that a user would notice
+- Masses are whole milligrams. A day's estimate is rounded to the nearest, with a half going up.
+- A vessel's share of a day is the step in the rounded running total, taken in the order in which the day lists its flows. So listing them in another order can move a milligram between vessels.
+- Each wash's removal is rounded down, so a deposit of a few milligrams may outlast any cleaning short of 100%.
+- Every vessel starts clean. To carry deposits into a new season, keep adding to the same log.
+- Events on one date apply in the log's order. Two `day` lines on one date both count, so that a day can be split around a cleaning.
+- A `day` line has to give all three kinds, even those that are 0.
+- A vessel, kind or limit that's given twice on a line is refused. So is a number with too many decimals, which is never rounded.
+- `vessels` and `limits` lines may come anywhere, but a vessel has to be added before an event names it. A `limits` line replaces all earlier limits.
+- With no limits, the report says that it can't tell which vessels are due.
+- Vessels are reported in the order in which they were added, and their names are case-sensitive.
