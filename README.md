@@ -51,8 +51,9 @@ fn main() {
   added = ledger.record_day(Day { feed: Feed { scale: 0.04 }, flows: Map.of_pairs(flows) })
   Console.print("{added.scale} mg added")  // 16000
 
-  vessels = Set.of(["A1"])
-  removed = ledger.clean(Cleaning { chemistry: :acid, fraction: 0.5, kinds: Set.of(Kind.all), vessels })
+  vessels: Set<Text> = Set.of(["A1"])
+  wash = Cleaning { chemistry: :acid, fraction: 0.5, kinds: Set.of(Kind.all), vessels }
+  removed = ledger.clean(wash)
   Console.print("{removed.scale} mg removed")  // 9000
 
   due = Limits { scale: 4000 }.due_vessels(ledger)
@@ -70,7 +71,7 @@ Proved of the ledger, for every input:
 - A day adds exactly its estimate across all vessels. Each vessel gains what its own flow leaves behind, to within less than 1 mg, and one that was offline gains nothing.
 - A cleaning removes the stated fraction of the chosen kinds, twice over for its target, and never more than was there. Other kinds, and vessels that it didn't name, don't change.
 - A swap leaves that vessel clean, and the others as they were.
-- An event is refused only if it names an unknown vessel, or is a day whose liters or resulting milligrams won't fit in 64 bits. A refused event changes nothing.
+- The ledger refuses an event only if it names an unknown vessel, or is a day whose liters or resulting milligrams won't fit in 64 bits. A refused event changes nothing.
 - The vessels that are called due are exactly those that have reached a limit.
 - Neither the ledger nor the log's reader can panic.
 
