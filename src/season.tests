@@ -25,6 +25,34 @@ test "events are applied in the log's order, and the last limits hold" {
   expect season.last_date == Date.of(2027, 1, 3)
 }
 
+test "a vessel that's due is still due after another is added" {
+  season = replay(sample + "\nvessels D")
+  limits = season.limits else panic("the sample sets limits")
+  expect limits.due_vessels(season.ledger).keys() == ["A"]
+}
+
+const events: List<Text> = [
+  "day scale=1 silt=1 biofilm=1 flows A=1",
+  "clean acid 50% scale A",
+  "swap A",
+]
+
+test "each kind of event sets the date, and no event may come before it" {
+  log = "vessels A\n2027-01-01 swap A\n2027-02-01 {each(events)}\n"
+    + each("", "vessels B", "limits silt=1")
+  expect replay(log).last_date == Date.of(2027, 2, 1)
+  expect error_of("{log}\n2027-01-31 {each(events)}")
+    == "line 5: 2027-01-31 is earlier than the event before it, on 2027-02-01"
+}
+
+test "shares are rounded in the order in which the day lists its flows" {
+  // Each flow leaves half a milligram, so the one that's listed first gets the whole of it.
+  day = "vessels A B\n2027-01-01 day scale=0.5 silt=0 biofilm=0 flows"
+  one = Deposit { scale: 1 }
+  expect replay("{day} A=0.001 B=0.001").ledger.vessels.values() == [one, Deposit {}]
+  expect replay("{day} B=0.001 A=0.001").ledger.vessels.values() == [Deposit {}, one]
+}
+
 test "a log that was saved on Windows reads the same" {
   expect replay("\u{feff}" + sample.replace("\n", "\r\n")) == replay(sample)
 }
