@@ -12,6 +12,7 @@ pub data Season { ledger: Ledger, limits: Limits? = none, last_date: Date? = non
 
 pub type Problem =
   | not_utf8
+  | bare_carriage_return
   | syntax(SyntaxError)
   | out_of_order(date: Date, previous: Date)
   | refused(Refusal)
@@ -20,6 +21,8 @@ Problem is Shown {
   fn text(self) -> Text {
     match self {
       :not_utf8 => "the line isn't UTF-8"
+      :bare_carriage_return =>
+        "the line has a carriage return inside it, where a line feed should be"
       :syntax(error) => "{error}"
       :out_of_order(date, previous) => "{date} is earlier than the event before it, on {previous}"
       :refused(refusal) => "{refusal}"
@@ -47,6 +50,9 @@ pub fn replay(log: [u8]) -> Season {
 
 fn Season.apply_line(edit self, line: [u8]) {
   text = line.utf8() else fail Problem.not_utf8
+
+  // An editor shows what follows it as a new line, which would be lost in a comment or a list.
+  if text.trim().has('\r') { fail Problem.bare_carriage_return }
   parsed = parse_entry(text) catch error { fail Problem.syntax(error) }
   entry = parsed else return
 
