@@ -1,85 +1,166 @@
 // Writes a generated season as a log, replays it, and compares the report with a plain model's.
 // The model follows README.md and NOTES.md, and calls nothing of the library's.
+import time { Date }
 import ./season { replay }
 
-type Index = Int where 0 <= it <= 2  // Of a vessel, a kind or a chemistry.
+type Index = Int where 0 <= it <= 2  // Of a kind or a chemistry.
+type Vessel = Int where 0 <= it <= 3
 type Liters = Int where 0 <= it <= 500_000
 type NanogramsPerLiter = Int where 0 <= it <= 2_000_000
-type Percent = Int where 0 <= it <= 100
+type Hundredths = Int where 0 <= it <= 10_000  // Of a percent.
 type SmallLimit = Int where 1 <= it <= 1_000_000
+type DaysLater = Int where 0 <= it <= 400
 
+// A list of vessels is in any order, and its repeats are dropped.
 type Step =
-  | day(feed: [NanogramsPerLiter; 3], flows: [Liters; 3])
-  | clean(chemistry: Index, percent: Percent, kinds: [Bool; 3], vessels: [Bool; 3])
-  | swap(vessel: Index)
+  | day(feed: [NanogramsPerLiter; 3], flows: List<(Vessel, Liters)>)
+  | clean(chemistry: Index, percent: Hundredths, kinds: [Bool; 3], vessels: List<Vessel>)
+  | swap(vessel: Vessel)
+  | add(vessels: List<Vessel>)
+  | limits([SmallLimit?; 4])
 
-const vessel_names: List<Text> = ["A", "B", "C"]
+const vessel_names: List<Text> = ["B", "A10", "b", "A2"]
 const kind_names: List<Text> = ["scale", "silt", "biofilm"]
+const measure_names: List<Text> = ["scale", "silt", "biofilm", "combined"]
 const chemistry_names: List<Text> = ["acid", "alkaline", "biocide"]  // In their targets' order.
 
-fn chosen(names: [Text], is_chosen: [Bool; 3]) -> List<Text> {
-  [0, 1, 2].filter(i => is_chosen[i]).map(i => names[i])
+fn Step.is_event(self) -> Bool { self is :day(_, _) | :clean(_, _, _, _) | :swap(_) }
+
+// The vessels that the step names, once each and in its order.
+fn Step.named(self) -> List<Vessel> {
+  match self {
+    :day(_, flows) => Map.of_pairs(flows).keys()
+    :clean(_, _, _, vessels) | :add(vessels) => Set.of(vessels).keys()
+    :swap(vessel) => [vessel]
+    :limits(_) => []
+  }
 }
 
-fn log_line(step: Step) -> Text {
-  match step {
+// Whether a line can say this step, since none of a line's lists may be empty.
+fn Step.can_be_written(self) -> Bool {
+  match self {
+    :limits(limits) => limits.any(limit => limit is not none)
+    :clean(_, _, kinds, vessels) => kinds.has(true) and not vessels.is_empty()
+    :day(_, _) | :swap(_) | :add(_) => not @named().is_empty()
+  }
+}
+
+// Writes an odd number with a point, and an even one with an exponent.
+fn decimal(units: Int, places: Int) -> Text {
+  one = Int(10).pow(places)
+  if units % 2 == 0 {
+    "{units}e-{places}"
+  } else {
+    "{units / one}.{(units % one).zero_pad(places)}"
+  }
+}
+
+fn Step.line(self, date: Date) -> Text {
+  names = @named().map(vessel => vessel_names[vessel]).join(" ")
+  match self {
     :day(feed, flows) => {
-      analysis = [0, 1, 2].map(i => "{kind_names[i]}={feed[i]}e-6").join(" ")
-      volumes = [0, 1, 2].map(i => "{vessel_names[i]}={flows[i]}e-3").join(" ")
-      "2027-01-01 day {analysis} flows {volumes}\n"
+      analysis = [0, 1, 2].map(i => "{kind_names[i]}={decimal(feed[i], 6)}").join(" ")
+      volumes = Map.of_pairs(flows).map((v, liters) => "{vessel_names[v]}={decimal(liters, 3)}")
+      "{date} day {analysis} flows {volumes.join(" ")}\n"
     }
-    :clean(chemistry, percent, kinds, vessels) => {
-      if not kinds.has(true) or not vessels.has(true) { return "# nothing was cleaned\n" }
-      what = chosen(kind_names, kinds).join(",")
-      which = chosen(vessel_names, vessels).join(" ")
-      "2027-01-01 clean {chemistry_names[chemistry]} {percent}% {what} {which}\n"
+    :clean(chemistry, percent, kinds, _) => {
+      what = [0, 1, 2].filter(i => kinds[i]).map(i => kind_names[i]).join(",")
+      "{date} clean {chemistry_names[chemistry]} {decimal(percent, 2)}% {what} {names}\n"
     }
-    :swap(vessel) => "2027-01-01 swap {vessel_names[vessel]}\n"
+    :swap(_) => "{date} swap {names}\n"
+    :add(_) => "vessels {names}\n"
+    :limits(limits) => {
+      pairs = [0, 1, 2, 3].filter_map(i => limits[i].map(limit => "{measure_names[i]}={limit}"))
+      "limits {pairs.join(" ")}\n"
+    }
   }
 }
 
 fn rounded(nanograms: Int) -> Int { (nanograms + 500_000) / 1_000_000 }
 
 // What a vessel holds of a kind after a step.
-fn mass_after(step: Step, vessel: Int, kind: Int, mass: Int) -> Int {
+fn mass_after(step: Step, vessel: Vessel, kind: Int, mass: Int) -> Int {
+  at = step.named().find(vessel) else return mass
   match step {
     :day(feed, flows) => {
-      earlier = rounded(feed[kind] * flows[..vessel].sum())
-      mass + rounded(feed[kind] * flows[..vessel + 1].sum()) - earlier
+      liters = Map.of_pairs(flows).values()
+      mass + rounded(feed[kind] * liters[..at + 1].sum()) - rounded(feed[kind] * liters[..at].sum())
     }
-    :clean(chemistry, percent, kinds, vessels) => {
-      if not kinds[kind] or not vessels[vessel] { return mass }
-      left = mass - mass * percent / 100
-      if kind == chemistry { left - left * percent / 100 } else { left }
+    :clean(chemistry, percent, kinds, _) => {
+      if not kinds[kind] { return mass }
+      left = mass - mass * percent / 10_000
+      if kind == chemistry { left - left * percent / 10_000 } else { left }
     }
-    :swap(swapped) => if vessel == swapped { 0 } else { mass }
+    :swap(_) | :add(_) | :limits(_) => 0
   }
 }
 
-fn model_mass(steps: [Step], vessel: Int, kind: Int) -> Int {
-  var mass = 0
-  for step in steps { mass = mass_after(step, vessel, kind, mass) }
-  mass
+// A log that has no mistakes, and what it should come to.
+data Model {
+  log: Text = "",
+  train: List<Vessel> = [],
+  masses: [[Int; 3]; 4] = [[0; 3]; 4],
+  limits: [SmallLimit?; 4]? = none,
+  date: Date? = none,
 }
 
-// The report from the first vessel's row on, with one space between words.
-fn model_report(steps: [Step], limits: [SmallLimit; 4]) -> List<Text> {
-  var rows = List<Text>(), due = List<Text>(), totals = [0; 4]
-  for vessel, name in vessel_names {
-    var masses = [0, 1, 2].map(kind => model_mass(steps, vessel, kind))
-    masses.push(masses.sum())
+fn Model.write(edit self, step: Step, date: Date) {
+  if not step.can_be_written() {
+    @log += "# nothing happened\n"
+    return
+  }
+
+  @log += step.line(date)
+  if step is :add(_) { @train += step.named() }
+  if step is :limits(limits) { @limits = limits }
+  if step.is_event() { @date = date }
+  for vessel in step.named() {
+    for kind in 0..3 {
+      @masses[vessel][kind] = mass_after(step, vessel, kind, @masses[vessel][kind])
+    }
+  }
+}
+
+// Writes a step after adding the vessels that it needs, so that no generated step is wasted.
+fn Model.advance(edit self, step: Step, days_later: DaysLater) {
+  date = @date_in(days_later)
+  @write(:add(step.named().filter(vessel => not @train.has(vessel))), date)
+  if step is not :add(_) { @write(step, date) }
+}
+
+fn Model.date_in(self, days: Int) -> Date {
+  (@date else Date.of(2026, 12, 30))?.plus_days(days) else panic("a season is short")
+}
+
+// The report, with one space between words.
+fn Model.report(self) -> List<Text> {
+  as_of = if @date is some(date) { "as of {date}" } else { "before any event" }
+  var rows: List<Text> = [
+    "Estimated deposits in mg, {as_of}",
+    "",
+    "vessel scale silt biofilm combined",
+  ]
+  var due = List<Text>(), totals = [0; 4]
+  for vessel in @train {
+    name = vessel_names[vessel]
+    [scale, silt, biofilm] = @masses[vessel]
+    masses = [scale, silt, biofilm, scale + silt + biofilm]
     for i, mass in masses { totals[i] += mass }
     rows.push("{name} {masses[0]} {masses[1]} {masses[2]} {masses[3]}")
 
-    reached = [0, 1, 2, 3].filter(i => masses[i] >= limits[i])
-    reasons = reached.map(i => if i == 3 { "combined" } else { kind_names[i] }).join(", ")
-    if not reached.is_empty() { due.push("{name} {reasons}") }
+    limits = @limits else continue
+    reached = [0, 1, 2, 3].filter(i => limits[i] is some(limit) and masses[i] >= limit)
+    if not reached.is_empty() {
+      due.push("{name} {reached.map(i => measure_names[i]).join(", ")}")
+    }
   }
 
   rows.push("whole train {totals[0]} {totals[1]} {totals[2]} {totals[3]}")
   rows.push("")
   rows.push(
-    if due.is_empty() {
+    if @limits is none {
+      "The log sets no limits, so it can't say which vessels are due."
+    } else if due.is_empty() {
       "No vessel is due for cleaning."
     } else {
       "Due for cleaning, with the limits reached:"
@@ -88,12 +169,44 @@ fn model_report(steps: [Step], limits: [SmallLimit; 4]) -> List<Text> {
   rows + due
 }
 
-test "a season's report matches a plain model's" (steps: List<Step>, limits: [SmallLimit; 4]) {
-  var log = "vessels A B C\n"
-  log += "limits scale={limits[0]} silt={limits[1]} biofilm={limits[2]} combined={limits[3]}\n"
-  for step in steps { log += log_line(step) }
+test "a season's report matches a plain model's after each step" (steps: List<(Step, DaysLater)>) {
+  var model = Model {}
+  for (step, days_later) in steps {
+    model.advance(step, days_later)
+    printed = report(replay(model.log))
+    expect printed.lines().map(line => line.words().list().join(" ")) == model.report()
+  }
+}
 
-  printed = report(replay(log))
-  lines = printed.lines().map(line => line.words().list().join(" "))
-  expect lines[3..] == model_report(steps, limits)
+// Why the step can't be the log's next line, if it can't.
+fn Model.mistake(self, step: Step, date: Date) -> Text? {
+  if step.is_event() and @date is some(previous) and date < previous {
+    return "{date} is earlier than the event before it, on {previous}"
+  }
+
+  if step is :add(_) {
+    vessel = try step.named().first_where(each => @train.has(each))
+    return "there's already a vessel called \"{vessel_names[vessel]}\""
+  }
+
+  vessel = try step.named().first_where(each => not @train.has(each))
+  "there's no vessel called \"{vessel_names[vessel]}\""
+}
+
+test "a season stops at its first mistake" (steps: List<(Step, DaysLater)>) {
+  var model = Model {}
+  for (step, days_later) in steps {
+    for date in [model.date_in(days_later), model.date_in(-1 - days_later)] {
+      if not step.can_be_written() { continue }
+      mistake = model.mistake(step, date) else continue
+      _ = replay(model.log + step.line(date) + "a later mistake\n") catch e {
+        expect "{e}" == "line {model.log.count("\n") + 1}: {mistake}"
+        continue
+      }
+
+      panic("the log was accepted")
+    }
+
+    model.advance(step, days_later)
+  }
 }
