@@ -38,6 +38,20 @@ pub spec fn Day.estimate(self, kind: Kind) -> Int {
   nearest_milligram(@feed.nanograms(kind, @liters()))
 }
 
+// The rounded running total: what the first `count` of the day's flows leave behind.
+spec fn Day.running_total(self, kind: Kind, count: Int) -> Int {
+  require 0 <= count <= @flows.size
+
+  liters = @flows.entry_list()[..count].sum(entry => entry.value.units)
+  nearest_milligram(@feed.nanograms(kind, liters))
+}
+
+// A vessel's share is the step in the running total, in the order in which the day lists its flows.
+pub spec fn Day.share(self, name: Text, kind: Kind) -> Int {
+  at = @flows.keys().find(name) else return 0
+  @running_total(kind, at + 1) - @running_total(kind, at)
+}
+
 // Whether the day's liters and masses each fit in an Int.
 pub spec fn Day.can_be_counted(self) -> Bool {
   @liters() <= Int.max_value() and every kind: Kind { @estimate(kind) <= Int.max_value() }
@@ -96,6 +110,12 @@ pub fn Day.split(self) -> Split? {
     }
   }
 
+  claim if result is some(split) {
+    every name, share in split.shares {
+      every kind: Kind { share.mass(kind) == @share(name, kind) }
+    }
+  }
+
   // Each share is the step between two rounded running totals, so no rounding error piles up.
   var liters = 0, estimate = Deposit {}, shares = Map<Text, Deposit>()
   for name, flow in @flows {
@@ -112,6 +132,13 @@ pub fn Day.split(self) -> Split? {
 
     invariant every each, share in shares {
       every kind: Kind { @feed.is_fair_share(kind, @flows[each], share.mass(kind)) }
+    }
+
+    invariant _rest.size() <= @flows.size
+    invariant liters
+      == @flows.entry_list()[..@flows.size - _rest.size()].sum(entry => entry.value.units)
+    invariant every each, share in shares {
+      every kind: Kind { share.mass(kind) == @share(each, kind) }
     }
 
     liters = try liters.checked_add(flow.units)

@@ -43,6 +43,7 @@ pub fn Ledger.new() -> Ledger {
 pub fn Ledger.add_vessel(edit self, name: Str) {
   claim fails == (old @vessels).has(name)
   claim if fails { identical(self, old self) } else { @vessels.get(name) == Deposit {} }
+  claim if succeeds { @vessels.keys() == (old @vessels).keys() + [name] }
   claim every other: Text {
     other == name or @vessels.get(other) == (old @vessels).get(other)
   }
@@ -71,6 +72,7 @@ pub fn Ledger.record_day(edit self, day: Day) -> Deposit {
       })
 
   claim if fails { identical(self, before) }
+  claim @vessels.keys() == before.vessels.keys()
 
   // Across all vessels, the day adds exactly its estimate.
   claim if succeeds {
@@ -93,6 +95,14 @@ pub fn Ledger.record_day(edit self, day: Day) -> Deposit {
     }
   }
 
+  claim if succeeds {
+    every name, deposit in before.vessels {
+      every kind: Kind {
+        @vessels[name].mass(kind) == deposit.mass(kind) + day.share(name, kind)
+      }
+    }
+  }
+
   claim every name: Text {
     day.flows.has(name) or @vessels.get(name) == before.vessels.get(name)
   }
@@ -108,6 +118,7 @@ pub fn Ledger.record_day(edit self, day: Day) -> Deposit {
     }
 
     invariant every each: Text { @vessels.has(each) == before.vessels.has(each) }
+    invariant @vessels.keys() == before.vessels.keys()
     invariant every each: Text {
       if split.shares.has(each) and not _rest.has(each) {
         @vessels.get(each) == before.vessels[each].plus(split.shares[each])
@@ -135,6 +146,7 @@ pub fn Ledger.clean(edit self, cleaning: Cleaning) -> Deposit {
 
   claim succeeds == every name in cleaning.vessels { before.vessels.has(name) }
   claim if fails { identical(self, before) }
+  claim @vessels.keys() == before.vessels.keys()
   claim if succeeds {
     every name in cleaning.vessels {
       every kind: Kind {
@@ -161,6 +173,7 @@ pub fn Ledger.clean(edit self, cleaning: Cleaning) -> Deposit {
     invariant every kind: Kind { @total.mass(kind) == sum_of(@vessels, kind) }
     invariant total_before.covers(@total)
     invariant every each: Text { @vessels.has(each) == before.vessels.has(each) }
+    invariant @vessels.keys() == before.vessels.keys()
     invariant every each, deposit in before.vessels {
       if cleaning.vessels.has(each) and not _rest.has(each) {
         @vessels[each] == deposit.minus(cleaning.removed_from(deposit))
@@ -181,6 +194,7 @@ pub fn Ledger.clean(edit self, cleaning: Cleaning) -> Deposit {
 pub fn Ledger.swap_vessel(edit self, name: Str) -> Deposit {
   claim succeeds == (old @vessels).has(name)
   claim if fails { identical(self, old self) }
+  claim @vessels.keys() == (old @vessels).keys()
   claim if succeeds {
     @vessels.get(name) == Deposit {} and (old @vessels).get(name) == result
   }
