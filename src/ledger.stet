@@ -32,6 +32,11 @@ pub fn sum_of(vessels: Map<Text, Deposit>, kind: Kind) -> i128 {
   maps.sum(vessels, deposit => deposit.mass(kind))
 }
 
+// The milligrams of one kind in a vessel, which is 0 if the train has no such vessel.
+pub spec fn Ledger.held(self, name: Text, kind: Kind) -> Int {
+  if @vessels.get(name) is some(deposit) { deposit.mass(kind) } else { 0 }
+}
+
 // Returns a train with no vessels.
 pub fn Ledger.new() -> Ledger {
   claim result.vessels.is_empty()

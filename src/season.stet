@@ -3,8 +3,10 @@
 must not panic
 
 import time { Date }
+import ./deposit { Kind }
 import ./due { Limits }
 import ./entry { Entry, Event, SyntaxError, parse_entry }
+import ./history { are_new, fits, mass_after_event, names_only }
 import ./ledger { Ledger, Refusal }
 
 // Where a log ends up. `limits` and `last_date` are none if it had no limits or no events.
@@ -65,8 +67,51 @@ fn Season.apply_line(edit self, line: [u8]) {
 }
 
 fn Season.apply(edit self, entry: Entry) {
+  spec before = old self
+  spec train = before.ledger.vessels.keys()
+
+  claim succeeds == match entry {
+    :vessels(names) => are_new(names, train)
+    :limits(_) => true
+    :event(_, event) => can_record(before.ledger, event)
+  }
+
+  // An event that's refused changes nothing.
+  claim if fails and entry is :event(_, _) { identical(self, before) }
+
+  // Only a limits line changes the limits, and only an event changes the date or a deposit.
+  claim @limits == if entry is :limits(limits) { limits } else { before.limits }
+  claim if succeeds {
+    @last_date == if entry is :event(date, _) { date } else { before.last_date }
+  }
+
+  claim if succeeds {
+    @ledger.vessels.keys() == if entry is :vessels(names) { train + names } else { train }
+  }
+
+  claim if succeeds {
+    every name: Text {
+      every kind: Kind {
+        @ledger.held(name, kind)
+          == if entry is :event(_, event) {
+            mass_after_event(event, name, kind, before.ledger.held(name, kind))
+          } else {
+            before.ledger.held(name, kind)
+          }
+      }
+    }
+  }
+
   match entry {
-    :vessels(names) => for name in names { @ledger.add_vessel(name) }
+    :vessels(names) => for at, name in names {
+      invariant @ledger.vessels.keys() == train + names[..at]
+      invariant are_new(names[..at], train)
+      invariant every each: Text {
+        every kind: Kind { @ledger.held(each, kind) == before.ledger.held(each, kind) }
+      }
+
+      @ledger.add_vessel(name)
+    }
     :limits(limits) => @limits = limits
     :event(date, event) => {
       record(edit @ledger, event)
@@ -75,7 +120,25 @@ fn Season.apply(edit self, entry: Entry) {
   }
 }
 
+spec fn can_record(ledger: Ledger, event: Event) -> Bool {
+  names_only(event, ledger.vessels.keys())
+    and every kind: Kind { fits(event, kind, ledger.total.mass(kind)) }
+}
+
 fn record(edit ledger: Ledger, event: Event) {
+  spec before = old ledger
+
+  claim succeeds == can_record(before, event)
+  claim if fails { identical(ledger, before) }
+  claim ledger.vessels.keys() == before.vessels.keys()
+  claim if succeeds {
+    every name: Text {
+      every kind: Kind {
+        ledger.held(name, kind) == mass_after_event(event, name, kind, before.held(name, kind))
+      }
+    }
+  }
+
   _ = match event {
     :day(day) => ledger.record_day(day)
     :clean(cleaning) => ledger.clean(cleaning)
