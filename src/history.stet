@@ -1,8 +1,10 @@
 // What a log's entries should come to. Only claims use this, so it says each rule in the plainest
 // way, and calls none of the code that replays a log.
 
+import time { Date }
 import ./deposit { Kind }
-import ./entry { Event }
+import ./due { Limits }
+import ./entry { Entry, Event }
 
 // What should be left in a vessel after this event, if it held `mass` milligrams of one kind.
 pub spec fn mass_after_event(event: Event, name: Text, kind: Kind, mass: Int) -> Int {
@@ -34,4 +36,46 @@ pub spec fn fits(event: Event, kind: Kind, total: Int) -> Bool {
 // Whether each of the `added` vessels is new to a train that has `names`, and is added just once.
 pub spec fn are_new(added: [Text], names: [Text]) -> Bool {
   every at, name in added { not names.has(name) and not added[..at].has(name) }
+}
+
+spec fn all_but_last(entries: [Entry]) -> [Entry] { entries[..max(entries.size - 1, 0)] }
+
+// The vessels, in the order in which they were added.
+pub spec fn train_after(entries: [Entry]) -> [Text] {
+  last = entries.last() else return []
+  train = train_after(all_but_last(entries))
+  if last is :vessels(added) { train + added } else { train }
+}
+
+// The milligrams of one kind in a vessel, which starts clean.
+pub spec fn mass_after(entries: [Entry], name: Text, kind: Kind) -> Int {
+  last = entries.last() else return 0
+  mass = mass_after(all_but_last(entries), name, kind)
+  if last is :event(_, event) { mass_after_event(event, name, kind, mass) } else { mass }
+}
+
+// The last limits that were given.
+pub spec fn limits_after(entries: [Entry]) -> Limits? {
+  last = try entries.last()
+  if last is :limits(limits) { limits } else { limits_after(all_but_last(entries)) }
+}
+
+// The last event's date.
+pub spec fn date_after(entries: [Entry]) -> Date? {
+  last = try entries.last()
+  if last is :event(date, _) { date } else { date_after(all_but_last(entries)) }
+}
+
+// Whether `next` is a valid entry to come after these.
+pub spec fn may_follow(entries: [Entry], next: Entry) -> Bool {
+  train = train_after(entries)
+  match next {
+    :vessels(added) => are_new(added, train)
+    :limits(_) => true
+    :event(date, event) => not (date_after(entries) is some(previous) and date < previous)
+      and names_only(event, train)
+      and every kind: Kind {
+        fits(event, kind, train.sum(name => mass_after(entries, name, kind)))
+      }
+  }
 }

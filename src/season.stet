@@ -6,7 +6,10 @@ import time { Date }
 import ./deposit { Kind }
 import ./due { Limits }
 import ./entry { Entry, Event, SyntaxError, parse_entry }
-import ./history { are_new, fits, mass_after_event, names_only }
+import ./history {
+  are_new, date_after, fits, limits_after, mass_after, mass_after_event, may_follow, names_only,
+  train_after,
+}
 import ./ledger { Ledger, Refusal }
 
 // Where a log ends up. `limits` and `last_date` are none if it had no limits or no events.
@@ -40,23 +43,87 @@ LogError is Shown {
 
 const byte_order_mark = "\u{feff}"
 
+fn lines_of(log: [u8]) -> List<[u8]> {
+  claim result == (log.strip_prefix("\u{feff}") else log).parts('\n')
+
+  (log.strip_prefix(byte_order_mark) else log).split('\n').list()
+}
+
+// The entries on these lines, in order.
+spec fn entries_on(lines: [[u8]]) -> [Entry] {
+  last = lines.last() else return []
+  earlier = entries_on(lines[..lines.size - 1])
+  if read_line(last) returns some(entry) { earlier + [entry] } else { earlier }
+}
+
+// Whether the line at this index can be read, and its entry may follow those above it.
+spec fn is_valid(lines: [[u8]], at: Int) -> Bool {
+  0 <= at < lines.size
+    and read_line(lines[at]) returns parsed
+    and if parsed is some(entry) { may_follow(entries_on(lines[..at]), entry) } else { true }
+}
+
+// Whether this is the season that the entries should come to.
+spec fn Season.results_from(self, entries: [Entry]) -> Bool {
+  @ledger.vessels.keys() == train_after(entries)
+    and @limits == limits_after(entries)
+    and @last_date == date_after(entries)
+    and every name: Text {
+      every kind: Kind { @ledger.held(name, kind) == mass_after(entries, name, kind) }
+    }
+}
+
+// The train's recorded total is what the entries leave in its vessels.
+proof fn total_is_known(season: Season, entries: [Entry]) {
+  require season.results_from(entries)
+
+  claim every kind: Kind {
+    season.ledger.total.mass(kind)
+      == train_after(entries).sum(name => mass_after(entries, name, kind))
+  }
+}
+
 // Stops at the first mistake, since every estimate after a skipped event would be wrong.
 pub fn replay(log: [u8]) -> Season {
+  spec lines = lines_of(log)
+
+  // Each entry is applied once, in the log's order.
+  claim if succeeds { result.results_from(entries_on(lines)) }
+
+  // A log is refused exactly when it has a mistake, and the first one's line is named.
+  claim if succeeds {
+    every at in 0..lines.size { is_valid(lines, at) }
+  }
+
+  claim if fails LogError { line_number, .. } {
+    1 <= line_number <= lines.size
+      and not is_valid(lines, line_number - 1)
+      and every at in 0..line_number - 1 { is_valid(lines, at) }
+  }
+
   var season = Season { ledger: Ledger() }
-  for index, line in (log.strip_prefix(byte_order_mark) else log).split('\n').list() {
+  for index, line in lines_of(log) {
+    invariant season.results_from(entries_on(lines[..index]))
+    invariant every at in 0..index { is_valid(lines, at) }
+
+    proof total_is_known(season, entries_on(lines[..index]))
     season.apply_line(line) catch problem { fail LogError { line_number: index + 1, problem } }
   }
 
   season
 }
 
-fn Season.apply_line(edit self, line: [u8]) {
+// Returns none for a line that's blank, or only a comment.
+fn read_line(line: [u8]) -> Entry? {
   text = line.utf8() else fail Problem.not_utf8
 
   // An editor shows what follows it as a new line, which would be lost in a comment or a list.
   if text.trim().has('\r') { fail Problem.bare_carriage_return }
-  parsed = parse_entry(text) catch error { fail Problem.syntax(error) }
-  entry = parsed else return
+  parse_entry(text) catch error { fail Problem.syntax(error) }
+}
+
+fn Season.apply_line(edit self, line: [u8]) {
+  entry = read_line(line) else return
 
   // A cleaning takes a fraction of what's there by then, so the order of events matters.
   if entry is :event(date, _) and @last_date is some(previous) and date < previous {
