@@ -10,6 +10,11 @@ pub table Chemistry | target: Kind {
   biocide           | :biofilm
 }
 
+// The claims below go by this table, so it's tied to what README.md promises.
+claim Chemistry.acid.target == :scale,
+  Chemistry.alkaline.target == :silt,
+  Chemistry.biocide.target == :biofilm
+
 pub type Ratio = Decimal(4)
 pub type Fraction = Ratio where 0 <= it <= 1
 

@@ -11,6 +11,11 @@ pub type Milligrams = Int where it >= 0
 pub data Deposit { scale: Milligrams = 0, silt: Milligrams = 0, biofilm: Milligrams = 0 }
 
 pub fn Deposit.mass(self, kind: Kind) -> Milligrams {
+  // Every claim about each kind reads it through here, so none may be left out or mixed up.
+  claim if kind == :scale { result == @scale }
+  claim if kind == :silt { result == @silt }
+  claim if kind == :biofilm { result == @biofilm }
+
   match kind {
     :scale => @scale
     :silt => @silt
@@ -32,6 +37,8 @@ pub fn Deposit.plus(self, other: Deposit) -> Deposit? {
 
 // Whether there's at least as much of each kind here as in `other`.
 pub fn Deposit.covers(self, other: Deposit) -> Bool {
+  claim result == every kind: Kind { @mass(kind) >= other.mass(kind) }
+
   @scale >= other.scale and @silt >= other.silt and @biofilm >= other.biofilm
 }
 

@@ -31,6 +31,11 @@ fn Limits.is_reached(self, measure: Measure, deposit: Deposit) -> Bool {
 // The limits that a vessel with this deposit has reached.
 pub fn Limits.reached_by(self, deposit: Deposit) -> List<Measure> {
   claim result.is_empty() == @allow(deposit)
+  claim result.has(:scale) == not is_under(deposit.scale, @scale)
+  claim result.has(:silt) == not is_under(deposit.silt, @silt)
+  claim result.has(:biofilm) == not is_under(deposit.biofilm, @biofilm)
+  claim result.has(:combined)
+    == not is_under(deposit.scale + deposit.silt + deposit.biofilm, @combined)
 
   Measure.all.filter(measure => @is_reached(measure, deposit))
 }
@@ -52,11 +57,18 @@ pub fn Limits.due_vessels(self, ledger: Ledger) -> Map<Text, List<Measure>> {
     result.has(name) == (ledger.vessels.get(name) is some(deposit) and not @allow(deposit))
   }
 
+  claim result.keys() == ledger.vessels.keys().filter(name => not @allow(ledger.vessels[name]))
+  claim every name, reached in result { reached == @reached_by(ledger.vessels[name]) }
+
   // Nobody is sent to clean a vessel that's clean.
   claim every name, _ in result { ledger.vessels[name] != Deposit {} }
 
   var due = Map<Text, List<Measure>>()
   for name, deposit in ledger.vessels {
+    invariant _rest.size() <= ledger.vessels.size
+    invariant due.keys() == ledger.vessels.keys()[..ledger.vessels.size - _rest.size()]
+      .filter(each => not @allow(ledger.vessels[each]))
+
     reached = @reached_by(deposit)
     if not reached.is_empty() { due[name] = reached }
   }

@@ -29,6 +29,8 @@ pub type Ledger { pub readonly vessels: Map<Text, Deposit>, pub readonly total: 
   claim every kind: Kind { @total.mass(kind) == sum_of(@vessels, kind) }
 
 pub fn sum_of(vessels: Map<Text, Deposit>, kind: Kind) -> i128 {
+  claim result == vessels.values().sum(deposit => deposit.mass(kind))
+
   maps.sum(vessels, deposit => deposit.mass(kind))
 }
 

@@ -123,6 +123,9 @@ fn read_line(line: [u8]) -> Entry? {
 }
 
 fn Season.apply_line(edit self, line: [u8]) {
+  // The report's date never goes backward.
+  claim if old @last_date is some(was) { @last_date is some(now) and was <= now }
+
   entry = read_line(line) else return
 
   // A cleaning takes a fraction of what's there by then, so the order of events matters.
@@ -131,6 +134,22 @@ fn Season.apply_line(edit self, line: [u8]) {
   }
 
   @apply(entry) catch refusal { fail Problem.refused(refusal) }
+}
+
+pub spec fn Season.is_due(self, name: Text) -> Bool {
+  @limits is some(limits)
+    and @ledger.vessels.get(name) is some(deposit)
+    and not limits.allow(deposit)
+}
+
+// Whether the entry cleans or swaps this vessel, or replaces the limits.
+spec fn may_relieve(entry: Entry, name: Text) -> Bool {
+  match entry {
+    :limits(_) => true
+    :event(_, :clean(cleaning)) => cleaning.vessels.has(name)
+    :event(_, :swap(swapped)) => name == swapped
+    else => false
+  }
 }
 
 fn Season.apply(edit self, entry: Entry) {
@@ -166,6 +185,14 @@ fn Season.apply(edit self, entry: Entry) {
             before.ledger.held(name, kind)
           }
       }
+    }
+  }
+
+  // A fouled vessel is never forgotten: once it's due, it stays due until something is done about
+  // it.
+  claim if succeeds {
+    every name: Text {
+      if before.is_due(name) and not may_relieve(entry, name) { @is_due(name) }
     }
   }
 
