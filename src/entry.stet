@@ -7,6 +7,7 @@ import ./cleaning { Chemistry, Cleaning, Fraction, Ratio }
 import ./deposit { Kind }
 import ./due { Limit, Limits, Measure }
 import ./filtration { Concentration, CubicMeters, Day, Feed, Flow, MilligramsPerLiter }
+import ./wording { name_in, says_day, says_feed, says_flows, value_in }
 
 pub type Event = day(Day) | clean(Cleaning) | swap(Text)
 pub type Entry = vessels(List<Text>) | limits(Limits) | event(Date, Event)
@@ -71,6 +72,12 @@ fn parse_names(words: [Str]) -> Set<Text> {
 
 // Reads one or more words such as A1=210.
 fn parse_pairs(words: [Str], form: Str) -> Map<Text, Text> {
+  claim if succeeds {
+    result.size == words.size and every at, pair in result.entry_list() {
+      pair.key.bytes == name_in(words[at]) and pair.value.bytes == value_in(words[at])
+    }
+  }
+
   if words.is_empty() { fail SyntaxError.expected(form, none) }
 
   var pairs = Map<Text, Text>()
@@ -107,21 +114,36 @@ fn parse_limits(words: [Str]) -> Limits {
 
 // scale=0.04 silt=0.02 biofilm=0.01 flows A1=210 A2=198.5
 fn parse_day(words: [Str]) -> Day {
+  claim if succeeds { says_day(words, result) }
+
   flows_at = words.find_where(word => word == "flows")
     else fail SyntaxError.expected("the word flows after the feed analysis", none)
-  feed = parse_feed(words[..flows_at])
+  Day { feed: parse_feed(words[..flows_at]), flows: parse_flows(words[flows_at + 1..]) }
+}
 
+fn parse_flows(words: [Str]) -> Map<Text, Flow> {
+  claim if succeeds { says_flows(words, result) }
+
+  pairs = parse_pairs(words, "a flow such as A1=210")
   var flows = Map<Text, Flow>()
-  for name, value in parse_pairs(words[flows_at + 1..], "a flow such as A1=210") {
+  for name, value in pairs {
+    invariant flows.size + _rest.size() == pairs.size
+    invariant every at, entry in flows.entry_list() {
+      entry.key == pairs.entry_list()[at].key
+        and CubicMeters.read(pairs.entry_list()[at].value) == entry.value
+    }
+
     flows[name] = read_flow(value)
       else fail SyntaxError.expected("cubic meters, 0 or more, with up to 3 decimals", value)
   }
 
-  Day { feed, flows }
+  flows
 }
 
 // Every kind is required, so that one that was forgotten isn't counted as 0.
 fn parse_feed(words: [Str]) -> Feed {
+  claim if succeeds { says_feed(words, result) }
+
   pairs = parse_pairs(words, "a feed analysis such as scale=0.04")
   for name, _ in pairs { _ = parse_kind(name) }
 
