@@ -7,7 +7,10 @@ import ./cleaning { Chemistry, Cleaning, Fraction, Ratio }
 import ./deposit { Kind }
 import ./due { Limit, Limits, Measure }
 import ./filtration { Concentration, CubicMeters, Day, Feed, Flow, MilligramsPerLiter }
-import ./wording { name_in, says_day, says_feed, says_flows, value_in }
+import ./wording {
+  name_in, says_cleaning, says_day, says_entry, says_event, says_feed, says_flows, says_limits,
+  says_names, value_in, words_of,
+}
 
 pub type Event = day(Day) | clean(Cleaning) | swap(Text)
 pub type Entry = vessels(List<Text>) | limits(Limits) | event(Date, Event)
@@ -26,10 +29,19 @@ SyntaxError is Shown {
   }
 }
 
-type Percent = Decimal(2)  // Its units are the same as a Ratio's.
+pub type Percent = Decimal(2)  // Its units are the same as a Ratio's.
 
 // Returns none for a line that's blank, or only a comment.
 pub fn parse_entry(line: Str) -> Entry? {
+  // No line is skipped unless it's empty, and no line is read as something that it doesn't say.
+  claim if succeeds {
+    if result is some(entry) {
+      says_entry(words_of(line), entry)
+    } else {
+      words_of(line).is_empty()
+    }
+  }
+
   words = line.words().list()
   comment_at = words.find_where(word => word.starts_with("#")) else words.size
   if comment_at == 0 { return none }
@@ -47,6 +59,8 @@ pub fn parse_entry(line: Str) -> Entry? {
 }
 
 fn parse_event(words: [Str]) -> Event {
+  claim if succeeds { says_event(words, result) }
+
   match words {
     ["day", ..] => :day(parse_day(words[1..]))
     ["clean", ..] => :clean(parse_cleaning(words[1..]))
@@ -59,6 +73,8 @@ fn parse_event(words: [Str]) -> Event {
 
 // A name that's given twice is refused, since it's probably a slip for another vessel's.
 fn parse_names(words: [Str]) -> Set<Text> {
+  claim if succeeds { not words.is_empty() and says_names(words, result.keys()) }
+
   if words.is_empty() { fail SyntaxError.expected("at least one vessel", none) }
 
   var names = Set<Text>()
@@ -96,6 +112,8 @@ fn parse_kind(word: Str) -> Kind {
 
 // scale=60000 combined=100000
 fn parse_limits(words: [Str]) -> Limits {
+  claim if succeeds { says_limits(words, result) }
+
   var limits = Limits {}
   for name, value in parse_pairs(words, "a limit such as scale=60000") {
     measure = Measure.from_name(name)
@@ -163,6 +181,8 @@ fn parse_concentration(pairs: Map<Text, Text>, kind: Kind) -> Concentration {
 
 // acid 60% scale,silt A1 A2
 fn parse_cleaning(words: [Str]) -> Cleaning {
+  claim if succeeds { says_cleaning(words, result) }
+
   [chemistry_name, percent, kind_names, ..] =
     words else fail SyntaxError.expected("a cleaning such as acid 60% scale,silt A1 A2", none)
   chemistry = Chemistry.from_name(chemistry_name)

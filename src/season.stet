@@ -115,6 +115,10 @@ pub fn replay(log: [u8]) -> Season {
 
 // Returns none for a line that's blank, or only a comment.
 fn read_line(line: [u8]) -> Entry? {
+  claim if succeeds {
+    line.utf8() is some(text) and identical(result, parse_entry(text))
+  }
+
   text = line.utf8() else fail Problem.not_utf8
 
   // An editor shows what follows it as a new line, which would be lost in a comment or a list.

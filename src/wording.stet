@@ -1,6 +1,11 @@
 // What the words of a log's line mean, as README.md describes them. Only claims use this, and it
 // calls none of the parser's code.
 
+import time { Date }
+import ./cleaning { Cleaning }
+import ./deposit { Kind }
+import ./due { Limit, Limits }
+import ./entry { Entry, Event, Percent }
 import ./filtration { Concentration, CubicMeters, Day, Feed, Flow, MilligramsPerLiter }
 
 // The two sides of a word such as A1=210.
@@ -34,4 +39,61 @@ pub spec fn says_day(words: [Str], day: Day) -> Bool {
   words.find("flows") is some(at)
     and says_feed(words[..at], day.feed)
     and says_flows(words[at + 1..], day.flows)
+}
+
+pub spec fn says_names(words: [Str], names: [Text]) -> Bool {
+  names.size == words.size and every at, name in names { name == words[at] }
+}
+
+// A limit is set exactly if a word gives it.
+pub spec fn says_limit(words: [Str], name: Str, limit: Limit?) -> Bool {
+  if limit is some(most) {
+    any word in words {
+      name_in(word) == name.bytes and parsed_int(value_in(word)) == most
+    }
+  } else {
+    every word in words { name_in(word) != name.bytes }
+  }
+}
+
+pub spec fn says_limits(words: [Str], limits: Limits) -> Bool {
+  says_limit(words, "scale", limits.scale)
+    and says_limit(words, "silt", limits.silt)
+    and says_limit(words, "biofilm", limits.biofilm)
+    and says_limit(words, "combined", limits.combined)
+}
+
+pub spec fn says_cleaning(words: [Str], cleaning: Cleaning) -> Bool {
+  words.size > 3
+    and words[0] == cleaning.chemistry.name
+    and words[1].bytes.strip_suffix("%") is some(digits)
+    and digits.utf8() is some(number)
+    and Percent.read(number) is some(percent)
+    and percent.units == cleaning.fraction.units
+    and (every kind: Kind {
+      cleaning.kinds.has(kind) == words[2].bytes.parts(',').has(kind.name.bytes)
+    })
+    and says_names(words[3..], cleaning.vessels.keys())
+}
+
+pub spec fn says_event(words: [Str], event: Event) -> Bool {
+  words.size > 0 and match event {
+    :day(day) => words[0] == "day" and says_day(words[1..], day)
+    :clean(cleaning) => words[0] == "clean" and says_cleaning(words[1..], cleaning)
+    :swap(name) => words[0] == "swap" and says_names(words[1..], [name])
+  }
+}
+
+pub spec fn says_entry(words: [Str], entry: Entry) -> Bool {
+  words.size > 0 and match entry {
+    :vessels(names) => words[0] == "vessels" and says_names(words[1..], names)
+    :limits(limits) => words[0] == "limits" and says_limits(words[1..], limits)
+    :event(date, event) => Date.parse(words[0]) == date and says_event(words[1..], event)
+  }
+}
+
+// A line's words, up to any comment.
+pub spec fn words_of(line: Str) -> [Str] {
+  words = line.words().list()
+  words[..words.find_where(word => word.starts_with("#")) else words.size]
 }
