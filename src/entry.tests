@@ -35,6 +35,11 @@ test "a cleaning" {
   expect cleaning.vessels.keys() == ["B", "A"]
 }
 
+test "zeros past a number's last decimal place are allowed" {
+  expect event_of("day scale=1.0000000 silt=0 biofilm=0 flows A=2.5000")
+    == event_of("day scale=1 silt=0 biofilm=0 flows A=2.5")
+}
+
 test "a swap" { expect event_of("swap A") == :swap("A") }
 
 test "mistakes in the train's setup" {
@@ -42,6 +47,7 @@ test "mistakes in the train's setup" {
   expect error_of("vessels A B A") == `"A" is given twice`
   expect error_of("limits") == "expected a limit such as scale=60000"
   expect error_of("limits rust=1") == `expected scale, silt, biofilm or combined, but found "rust"`
+  expect error_of("limits silt=1 silt=2") == `"silt" is given twice`
   expect error_of("limits silt=0") == `expected whole milligrams, 1 or more, but found "0"`
 }
 
@@ -76,6 +82,7 @@ test "mistakes in a cleaning" {
     == `expected acid, alkaline or biocide, but found "soap"`
   expect error_of("{clean} acid 5% silt, A") == `expected scale, silt or biofilm, but found ""`
   expect error_of("{clean} acid 5% silt,silt A") == `"silt" is given twice`
+  expect error_of("{clean} acid 5% silt A B A") == `"A" is given twice`
   expect error_of("{clean} acid 5% silt") == "expected at least one vessel"
 
   bad = each("100.01%", "-1%", "0.5", "0.001%", "%")

@@ -61,6 +61,13 @@ test "a log that's missing" with scenarios {
   })
 }
 
+test "a second log is refused, and not ignored" with scenarios {
+  with_tool(() => {
+    stderr = "foulant: too many arguments for [LOG]: expected at most 1 (see --help)\n"
+    expect run_command("season.log season.log") == CommandResult { exit_code: 2, stderr }
+  })
+}
+
 test "a vessel's name can't send control codes to the terminal" with scenarios {
   with_tool(() => {
     name = "A\u{1b}[2J"
