@@ -14,6 +14,8 @@
 5. A cleaning leaves the vessels that it didn't name unchanged.
 6. An event that's refused changes nothing.
 7. A vessel that has reached a limit is always called due, and no other is.
+8. A replay applies every entry of the log once, as it's written and in order, or stops at the first mistake.
+9. A vessel that's due stays due until it's cleaned or swapped, or the limits are replaced.
 
 ## Other rules that a user would notice
 - Masses are whole milligrams. A day's estimate is rounded to the nearest, with a half going up.

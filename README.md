@@ -68,11 +68,27 @@ fn main() {
 Proved of the ledger, for every input:
 - No vessel's deposit of any kind goes below zero.
 - After every event, the vessels' deposits of each kind add up to the train's recorded total.
-- A day adds exactly its estimate across all vessels. Each vessel gains what its own flow leaves behind, to within less than 1 mg, and one that was offline gains nothing.
-- A cleaning removes the stated fraction of the chosen kinds, twice over for its target, and never more than was there. Other kinds, and vessels that it didn't name, don't change.
-- A swap leaves that vessel clean, and the others as they were.
+- A day adds exactly its estimate across all vessels. Each vessel gains its share, rounded in the order in which the day lists its flows. That's less than 1 mg from what its own flow leaves behind, and one that was offline gains nothing.
+- A cleaning removes the stated fraction of the chosen kinds, rounded down, and never more than was there. It does so twice over for the target that's given above for its chemistry. Other kinds, and vessels that it didn't name, don't change.
+- A swap leaves that vessel clean, and the others as they were. Vessels stay in the order in which they were added.
 - The ledger refuses an event only if it names an unknown vessel, or is a day whose liters or resulting milligrams won't fit in 64 bits. A refused event changes nothing.
-- The vessels that are called due are exactly those that have reached a limit.
+- The vessels that are called due are exactly those that have reached a limit, in the train's order, each with just the limits that it has reached.
+
+Proved of a replay, for every log:
+- A line that's accepted is read as what it says: its date, names, numbers, chemistry and kinds, and a day's flows in their order. Only a line that's blank or a comment is skipped. The value of a written number or date is whatever Stet's own library reads it as.
+- The result is that of applying each entry once, in the log's order. That covers the vessels, every milligram in each, the last limits given and the last event's date.
+- A log is refused exactly when a line can't be read, adds a vessel that's already there, goes back in time, or has an event that the ledger refuses. The error has the first such line's number.
+- A vessel that's due stays due until it's cleaned or swapped, or the limits are replaced.
 - Neither the ledger nor the log's reader can panic.
 
-Only tested: that a log's lines are read as the right events and in order, which kind each chemistry targets, which limits are named for a due vessel, and the printed report. The tests compare generated seasons with a plain model, and run 3,650 days of 300 vessels through the built command.
+Proved of the report, up to the point where its rows are laid out as text:
+- Each vessel has a row with its own masses, and the last row has the train's total.
+- The due vessels each have a row, and no other does. Its last part is "No vessel is due for cleaning." exactly when there are limits and no vessel has reached one.
+
+Only tested:
+- Which lines can be read: that a well-formed one is accepted, and that one with a repeat, a stray word or a bare carriage return is refused.
+- Which reason an error gives, and its wording.
+- Putting the report together: its headings, date and columns, and the names of the limits beside a due vessel.
+- The command's reading of its input, its printing and its exit codes.
+
+The tests compare generated seasons with a plain model after each step. Those have up to four vessels that are added at any time, changing dates and limits, flows in any order, and mistakes. A script runs 3,650 days of 300 vessels through the built command, and compares every line of the report. No rule rests on a check at run time.
