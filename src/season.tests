@@ -64,6 +64,12 @@ test "a line that ends in a bare carriage return can't hide the next one" {
   expect replay(sample.replace("\n", each("\r\r\n", "\n\r"))) == replay(sample)
 }
 
+test "a comment that ends in a word processor's line break can't hide the next line" {
+  day = "2027-01-01 day scale=1 silt=1 biofilm=0 flows A=1"
+  log = "vessels A\nlimits silt=1\n# note{each("\u{b}", "\u{2028}")}{day}\n"
+  expect replay(log) fails LogError { line_number: 3, .. }
+}
+
 test "a mistake is reported with its line" {
   expect error_of("# note\n\nvessels") == "line 3: expected at least one vessel"
   expect error_of("vessels A\nvessels A") == `line 2: there's already a vessel called "A"`
