@@ -210,3 +210,39 @@ test "a season stops at its first mistake" (steps: List<(Step, DaysLater)>) {
     model.advance(step, days_later)
   }
 }
+
+// Each character that Unicode counts as white space, from its own tables and not the log reader's.
+const white_space: List<Char> = List
+  .filled_by(0x10000, code => u32(code))
+  .filter_map(code => Char.of(code))
+  .filter(c => c.is_space())
+
+// Whether this white space leaves a gap in a line. The rest of it starts a new line.
+fn is_gap(c: Char) -> Bool { c == '\t' or unicode.category(c) == :space_separator }
+
+fn log_of(steps: [(Step, DaysLater)]) -> Text {
+  var model = Model {}
+  for (step, days_later) in steps { model.advance(step, days_later) }
+  model.log
+}
+
+test "a line break that isn't a line feed is refused, and never hides what follows it" (
+  above: List<(Step, DaysLater)>,
+  hidden: Step,
+) {
+  if not hidden.can_be_written() { return }
+
+  log = log_of(above)
+  line_number = log.count("\n") + 1
+  next_line = hidden.line(Model {}.date_in(0))
+  for line_break in white_space.filter(c => c != '\n' and not is_gap(c)) {
+    for line in ["#", "# note", "vessels C", "limits silt=1 # note "] {
+      _ = replay("{log}{line}{line_break}{next_line}") catch e {
+        expect e.line_number == line_number
+        continue
+      }
+
+      panic("the log was accepted")
+    }
+  }
+}
