@@ -86,7 +86,7 @@ Proved of the report, up to the point where its rows are laid out as text:
 - The due vessels each have a row, and no other does. Its last part is "No vessel is due for cleaning." exactly when there are limits and no vessel has reached one.
 
 Only tested:
-- Which lines can be read: that a well-formed one is accepted, and that one with a repeat, a stray word or a bare carriage return is refused.
+- Which lines can be read: that a well-formed one is accepted, and that one with a repeat, a stray word or a line break inside it is refused.
 - Which reason an error gives, and its wording.
 - Putting the report together: its headings, date and columns, and the names of the limits beside a due vessel.
 - The command's reading of its input, its printing and its exit codes.

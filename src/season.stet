@@ -3,6 +3,7 @@
 must not panic
 
 import time { Date }
+import unicode
 import ./deposit { Kind }
 import ./due { Limits }
 import ./entry { Entry, Event, SyntaxError, parse_entry }
@@ -17,7 +18,7 @@ pub data Season { ledger: Ledger, limits: Limits? = none, last_date: Date? = non
 
 pub type Problem =
   | not_utf8
-  | bare_carriage_return
+  | stray_line_break(Char)
   | syntax(SyntaxError)
   | out_of_order(date: Date, previous: Date)
   | refused(Refusal)
@@ -26,8 +27,10 @@ Problem is Shown {
   fn text(self) -> Text {
     match self {
       :not_utf8 => "the line isn't UTF-8"
-      :bare_carriage_return =>
-        "the line has a carriage return inside it, where a line feed should be"
+      :stray_line_break(c) => {
+        code = Int(c).hex(4).upper_ascii()
+        "the line has the line break U+{code} inside it, where a line feed should be"
+      }
       :syntax(error) => "{error}"
       :out_of_order(date, previous) => "{date} is earlier than the event before it, on {previous}"
       :refused(refusal) => "{refusal}"
@@ -113,6 +116,10 @@ pub fn replay(log: [u8]) -> Season {
   season
 }
 
+// Unicode's line breaks: line feed, vertical tab, form feed, carriage return, next line, and the
+// line and paragraph separators.
+fn is_line_break(c: Char) -> Bool { c is '\n'..='\r' | '\u{85}' | '\u{2028}' | '\u{2029}' }
+
 // Returns none for a line that's blank, or only a comment.
 fn read_line(line: [u8]) -> Entry? {
   claim if succeeds {
@@ -121,8 +128,11 @@ fn read_line(line: [u8]) -> Entry? {
 
   text = line.utf8() else fail Problem.not_utf8
 
-  // An editor shows what follows it as a new line, which would be lost in a comment or a list.
-  if text.trim().has('\r') { fail Problem.bare_carriage_return }
+  // An editor may show what follows it as a new line, which would be lost in a comment or a list.
+  if unicode.trim(text).chars.first_where(is_line_break) is some(c) {
+    fail Problem.stray_line_break(c)
+  }
+
   parse_entry(text) catch error { fail Problem.syntax(error) }
 }
 

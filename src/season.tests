@@ -60,7 +60,7 @@ test "a log that was saved on Windows reads the same" {
 test "a line that ends in a bare carriage return can't hide the next one" {
   day = "2027-01-01 day scale=1 silt=1 biofilm=0 flows A=1"
   expect error_of("vessels A\nlimits silt=1\n{each("# note", "vessels B")}\r{day}\n")
-    == "line 3: the line has a carriage return inside it, where a line feed should be"
+    == "line 3: the line has the line break U+000D inside it, where a line feed should be"
   expect replay(sample.replace("\n", each("\r\r\n", "\n\r"))) == replay(sample)
 }
 
