@@ -16,6 +16,12 @@ test "a comment starts at a word, so a name may have a # inside it" {
   expect parse_entry("vessels PV#1\tPV#2 # the first stage\r") == :vessels(["PV#1", "PV#2"])
 }
 
+test "a no-break space separates words, and is never part of a name" {
+  expect parse_entry("vessels A1 A2\u{a0}# first stage") == :vessels(["A1", "A2"])
+  expect parse_entry("vessels A1\u{a0}A2") == :vessels(["A1", "A2"])
+  expect error_of("vessels A1 A1\u{a0}") == `"A1" is given twice`
+}
+
 test "limits" {
   expect parse_entry("limits silt=2") == :limits(Limits { silt: 2 })
   expect parse_entry("limits combined=4 biofilm=3 scale=1")
