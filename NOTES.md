@@ -27,5 +27,6 @@
 - A vessel, kind or limit that's given twice on a line is refused. So is a number with too many decimals (trailing zeros aside), which is never rounded.
 - `vessels` and `limits` lines may come anywhere, but a vessel has to be added before an event names it. A `limits` line replaces all earlier limits.
 - A line ends at a line feed, with or without a carriage return. Any other line break in the middle of a line is refused, since it could hide an event in a comment. Those are a carriage return, a vertical tab, a form feed, U+0085, U+2028 and U+2029.
+- Any white space separates words, including a no-break space.
 - With no limits, the report says that it can't tell which vessels are due.
 - Vessels are reported in the order in which they were added, and their names are case-sensitive.

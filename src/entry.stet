@@ -3,6 +3,7 @@
 must not panic
 
 import time { Date }
+import unicode
 import ./cleaning { Chemistry, Cleaning, Fraction, Ratio }
 import ./deposit { Kind }
 import ./due { Limit, Limits, Measure }
@@ -42,7 +43,7 @@ pub fn parse_entry(line: Str) -> Entry? {
     }
   }
 
-  words = line.words().list()
+  words = unicode.words(line)
   comment_at = words.find_where(word => word.starts_with("#")) else words.size
   if comment_at == 0 { return none }
 

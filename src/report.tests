@@ -246,3 +246,9 @@ test "a line break that isn't a line feed is refused, and never hides what follo
     }
   }
 }
+
+test "a season reads the same with any kind of space" (steps: List<(Step, DaysLater)>) {
+  log = log_of(steps).replace("\n", " # a note\n")
+  expected = replay(log)
+  for gap in white_space.filter(is_gap) { expect replay(log.replace(" ", "{gap}")) == expected }
+}

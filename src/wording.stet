@@ -2,6 +2,7 @@
 // calls none of the parser's code.
 
 import time { Date }
+import unicode
 import ./cleaning { Cleaning }
 import ./deposit { Kind }
 import ./due { Limit, Limits }
@@ -94,6 +95,6 @@ pub spec fn says_entry(words: [Str], entry: Entry) -> Bool {
 
 // A line's words, up to any comment.
 pub spec fn words_of(line: Str) -> [Str] {
-  words = line.words().list()
+  words = unicode.words(line)
   words[..words.find_where(word => word.starts_with("#")) else words.size]
 }
