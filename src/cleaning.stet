@@ -20,6 +20,9 @@ pub type Fraction = Ratio where 0 <= it <= 1
 
 const whole = 10_000  // The units in a Ratio of 1.
 
+// The claims below count in ten-thousandths, so that's tied to the fraction that a user gives.
+claim Ratio.units(10_000) == 1
+
 pub data Cleaning { chemistry: Chemistry, fraction: Fraction, kinds: Set<Kind>, vessels: Set<Text> }
 
 // The stated fraction of `mass`, rounded down so that the estimate errs toward dirty.

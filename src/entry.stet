@@ -32,6 +32,8 @@ SyntaxError is Shown {
 
 pub type Percent = Decimal(2)  // Its units are the same as a Ratio's.
 
+claim Percent.units(10_000) == 100
+
 // Returns none for a line that's blank, or only a comment.
 pub fn parse_entry(line: Str) -> Entry? {
   // No line is skipped unless it's empty, and no line is read as something that it doesn't say.

@@ -11,6 +11,9 @@ pub type Flow = CubicMeters where it >= 0
 pub type MilligramsPerLiter = Decimal(6)  // Its units are nanograms per liter.
 pub type Concentration = MilligramsPerLiter where it >= 0
 
+// The claims below count in those units, so they're tied to the numbers that a user gives.
+claim CubicMeters.units(1000) == 1, MilligramsPerLiter.units(1_000_000) == 1
+
 const nanograms_per_milligram = 1_000_000
 
 // The feed analysis: how much of each kind a liter of feed leaves behind in a vessel.
