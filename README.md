@@ -34,14 +34,10 @@ Dates can't go backward. A word that starts with `#` begins a comment.
 
 ## The library
 
-From a file in src/, call `season.replay` on a log, or drive a ledger yourself:
+Add it to your project with `stet add DIR local/foulant`, where DIR is this folder. Then call `foulant.replay` on a log, or drive a ledger yourself:
 
 ```stet
-import ./cleaning { Cleaning }
-import ./deposit { Kind }
-import ./due { Limits }
-import ./filtration { Day, Feed, Flow }
-import ./ledger { Ledger }
+import local/foulant { Cleaning, Day, Feed, Flow, Kind, Ledger, Limits }
 
 fn main() {
   var ledger = Ledger()

@@ -47,7 +47,7 @@ pub fn Ledger.new() -> Ledger {
 }
 
 // Adds a clean vessel to the train.
-pub fn Ledger.add_vessel(edit self, name: Str) {
+pub fn Ledger.add_vessel(edit self, name: Str) fails Refusal {
   claim fails == (old @vessels).has(name)
   claim if fails { identical(self, old self) } else { @vessels.get(name) == Deposit {} }
   claim if succeeds { @vessels.keys() == (old @vessels).keys() + [name] }
@@ -68,7 +68,7 @@ fn Ledger.check_has(self, names: [Text]) {
 }
 
 // Adds a day's estimate to the vessels that had flow, and returns that estimate.
-pub fn Ledger.record_day(edit self, day: Day) -> Deposit {
+pub fn Ledger.record_day(edit self, day: Day) -> Deposit fails Refusal {
   spec before = old self
 
   claim succeeds
@@ -148,7 +148,7 @@ pub fn Ledger.record_day(edit self, day: Day) -> Deposit {
 }
 
 // Cleans the vessels that `cleaning` names, and returns what was removed from them all.
-pub fn Ledger.clean(edit self, cleaning: Cleaning) -> Deposit {
+pub fn Ledger.clean(edit self, cleaning: Cleaning) -> Deposit fails Refusal {
   spec before = old self
 
   claim succeeds == every name in cleaning.vessels { before.vessels.has(name) }
@@ -198,7 +198,7 @@ pub fn Ledger.clean(edit self, cleaning: Cleaning) -> Deposit {
 }
 
 // Puts a new vessel in the place of the one with this name, and returns what the old one held.
-pub fn Ledger.swap_vessel(edit self, name: Str) -> Deposit {
+pub fn Ledger.swap_vessel(edit self, name: Str) -> Deposit fails Refusal {
   claim succeeds == (old @vessels).has(name)
   claim if fails { identical(self, old self) }
   claim @vessels.keys() == (old @vessels).keys()

@@ -1,0 +1,52 @@
+// Estimates the foulant in each pressure vessel of a reverse-osmosis train.
+//
+// This is what other projects import. README.md has an example.
+
+pub module
+
+must not panic
+
+import ./src/cleaning
+import ./src/deposit
+import ./src/due
+import ./src/entry
+import ./src/filtration
+import ./src/ledger
+import ./src/season
+
+pub type Ledger = ledger.Ledger
+pub type Refusal = ledger.Refusal
+
+pub type Deposit = deposit.Deposit
+pub type Kind = deposit.Kind
+pub type Milligrams = deposit.Milligrams
+
+pub type Day = filtration.Day
+pub type Feed = filtration.Feed
+pub type Split = filtration.Split
+pub type Flow = filtration.Flow
+pub type CubicMeters = filtration.CubicMeters
+pub type Concentration = filtration.Concentration
+pub type MilligramsPerLiter = filtration.MilligramsPerLiter
+
+pub type Cleaning = cleaning.Cleaning
+pub type Chemistry = cleaning.Chemistry
+pub type Fraction = cleaning.Fraction
+pub type Ratio = cleaning.Ratio
+
+pub type Limits = due.Limits
+pub type Limit = due.Limit
+pub type Measure = due.Measure
+
+pub type Season = season.Season
+pub type LogError = season.LogError
+pub type Problem = season.Problem
+pub type SyntaxError = entry.SyntaxError
+
+// Replays a season's log, and stops at its first mistake.
+pub fn replay(log: [u8]) -> Season fails LogError {
+  claim succeeds == season.replay(log) returns _
+  claim if succeeds { identical(result, season.replay(log)) }
+
+  season.replay(log)
+}
