@@ -71,7 +71,7 @@ Proved of the ledger, for every input:
 - The vessels that are called due are exactly those that have reached a limit, in the train's order, each with just the limits that it has reached.
 
 Proved of a replay, for every log:
-- A line that's accepted is read as what it says: its date, names, numbers, chemistry and kinds, and a day's flows in their order. Only a line that's blank or a comment is skipped. The value of a written number or date is whatever Stet's own library reads it as.
+- A line that's accepted is read as what it says: its date, names, numbers, chemistry and kinds, and a day's flows in their order. Only a line that's blank or a comment is skipped. Splitting a line into words, and the value of a written number or date, are left to Stet's own library.
 - The result is that of applying each entry once, in the log's order. That covers the vessels, every milligram in each, the last limits given and the last event's date.
 - A log is refused exactly when a line can't be read, adds a vessel that's already there, goes back in time, or has an event that the ledger refuses. The error has the first such line's number.
 - A vessel that's due stays due until it's cleaned or swapped, or the limits are replaced.
@@ -83,6 +83,7 @@ Proved of the report, up to the point where its rows are laid out as text:
 
 Only tested:
 - Which lines can be read: that a well-formed one is accepted, and that one with a repeat, a stray word or a line break inside it is refused.
+- That any kind of space separates words.
 - Which reason an error gives, and its wording.
 - Putting the report together: its headings, date and columns, and the names of the limits beside a due vessel.
 - The command's reading of its input, its printing and its exit codes.
