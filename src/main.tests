@@ -79,3 +79,31 @@ test "a vessel's name can't send control codes to the terminal" with scenarios {
     expect refused.exit_code == 1 and not refused.stderr.contains("\u{1b}")
   })
 }
+
+const one_day = "2027-01-04 day scale=0.04 silt=0.02 biofilm=0.01 flows A=210 B=180\n"
+
+// What the command prints for a log whose only event is `one_day`.
+fn one_day_report(due_list: Str) -> CommandResult {
+  estimates = """
+    Estimated deposits in mg, as of 2027-01-04
+
+    vessel       scale  silt  biofilm  combined
+    A             8400  4200     2100     14700
+    B             7200  3600     1800     12600
+    whole train  15600  7800     3900     27300
+    """
+  CommandResult { stdout: "{estimates}\n\n{due_list}\n" }
+}
+
+const due_heading = "Due for cleaning, with the limits reached:"
+
+test "a limits line keeps the limits that it doesn't name" with scenarios {
+  with_tool(() => {
+    expect run_command("", input: "vessels A B\nlimits scale=8000\nlimits silt=9000\n{one_day}")
+      == one_day_report("{due_heading}\nA  scale")
+
+    raised = "vessels A B\nlimits scale=7000 silt=3600\n{one_day}limits scale=8400\n"
+    expect run_command("", input: raised)
+      == one_day_report("{due_heading}\nA  scale, silt\nB  silt")
+  })
+}
