@@ -19,6 +19,15 @@ pub data Limits {
 // What a limit is set on.
 pub type Measure = scale | silt | biofilm | combined
 
+pub spec fn Limits.on(self, measure: Measure) -> Limit? {
+  match measure {
+    :scale => @scale
+    :silt => @silt
+    :biofilm => @biofilm
+    :combined => @combined
+  }
+}
+
 fn Limits.is_reached(self, measure: Measure, deposit: Deposit) -> Bool {
   match measure {
     :scale => @scale is some(limit) and deposit.scale >= limit

@@ -3,7 +3,7 @@
 
 import time { Date }
 import ./deposit { Kind }
-import ./due { Limits }
+import ./due { Limit, Measure }
 import ./entry { Entry, Event }
 
 // What should be left in a vessel after this event, if it held `mass` milligrams of one kind.
@@ -54,10 +54,15 @@ pub spec fn mass_after(entries: [Entry], name: Text, kind: Kind) -> Int {
   if last is :event(_, event) { mass_after_event(event, name, kind, mass) } else { mass }
 }
 
-// The last limits that were given.
-pub spec fn limits_after(entries: [Entry]) -> Limits? {
+// A limit stays in force until an entry names that same limit.
+pub spec fn limit_after_entry(entry: Entry, measure: Measure, limit: Limit?) -> Limit? {
+  if entry is :limits(limits) and limits.on(measure) is some(given) { given } else { limit }
+}
+
+// The limit that's in force on one measure, which starts with none.
+pub spec fn limit_after(entries: [Entry], measure: Measure) -> Limit? {
   last = try entries.last()
-  if last is :limits(limits) { limits } else { limits_after(all_but_last(entries)) }
+  limit_after_entry(last, measure, limit_after(all_but_last(entries), measure))
 }
 
 // The last event's date.

@@ -100,7 +100,7 @@ data Model {
   log: Text = "",
   train: List<Vessel> = [],
   masses: [[Int; 3]; 4] = [[0; 3]; 4],
-  limits: [SmallLimit?; 4]? = none,
+  limits: [SmallLimit?; 4] = [none; 4],
   date: Date? = none,
 }
 
@@ -112,7 +112,12 @@ fn Model.write(edit self, step: Step, date: Date) {
 
   @log += step.line(date)
   if step is :add(_) { @train += step.named() }
-  if step is :limits(limits) { @limits = limits }
+  if step is :limits(limits) {
+    for i, limit in limits {
+      if limit is not none { @limits[i] = limit }
+    }
+  }
+
   if step.is_event() { @date = date }
   for vessel in step.named() {
     for kind in 0..3 {
@@ -148,8 +153,7 @@ fn Model.report(self) -> List<Text> {
     for i, mass in masses { totals[i] += mass }
     rows.push("{name} {masses[0]} {masses[1]} {masses[2]} {masses[3]}")
 
-    limits = @limits else continue
-    reached = [0, 1, 2, 3].filter(i => limits[i] is some(limit) and masses[i] >= limit)
+    reached = [0, 1, 2, 3].filter(i => @limits[i] is some(limit) and masses[i] >= limit)
     if not reached.is_empty() {
       due.push("{name} {reached.map(i => measure_names[i]).join(", ")}")
     }
@@ -158,7 +162,7 @@ fn Model.report(self) -> List<Text> {
   rows.push("whole train {totals[0]} {totals[1]} {totals[2]} {totals[3]}")
   rows.push("")
   rows.push(
-    if @limits is none {
+    if @limits.all(limit => limit is none) {
       "The log sets no limits, so it can't say which vessels are due."
     } else if due.is_empty() {
       "No vessel is due for cleaning."

@@ -5,11 +5,11 @@ must not panic
 import time { Date }
 import unicode
 import ./deposit { Kind }
-import ./due { Limits }
+import ./due { Limit, Limits, Measure }
 import ./entry { Entry, Event, SyntaxError, parse_entry }
 import ./history {
-  are_new, date_after, fits, limits_after, mass_after, mass_after_event, may_follow, names_only,
-  train_after,
+  are_new, date_after, fits, limit_after, limit_after_entry, mass_after, mass_after_event,
+  may_follow, names_only, train_after,
 }
 import ./ledger { Ledger, Refusal }
 
@@ -66,10 +66,15 @@ spec fn is_valid(lines: [[u8]], at: Int) -> Bool {
     and if parsed is some(entry) { may_follow(entries_on(lines[..at]), entry) } else { true }
 }
 
+spec fn Season.limit_on(self, measure: Measure) -> Limit? {
+  if @limits is some(limits) { limits.on(measure) } else { none }
+}
+
 // Whether this is the season that the entries should come to.
 spec fn Season.results_from(self, entries: [Entry]) -> Bool {
   @ledger.vessels.keys() == train_after(entries)
-    and @limits == limits_after(entries)
+    and (every measure: Measure { @limit_on(measure) == limit_after(entries, measure) })
+    and (@limits is none) == (every measure: Measure { limit_after(entries, measure) is none })
     and @last_date == date_after(entries)
     and every name: Text {
       every kind: Kind { @ledger.held(name, kind) == mass_after(entries, name, kind) }
@@ -156,10 +161,17 @@ pub spec fn Season.is_due(self, name: Text) -> Bool {
     and not limits.allow(deposit)
 }
 
-// Whether the entry cleans or swaps this vessel, or replaces the limits.
-spec fn may_relieve(entry: Entry, name: Text) -> Bool {
+// Whether the entry cleans or swaps this vessel, or raises a limit that it has reached.
+spec fn Season.may_relieve(self, entry: Entry, name: Text) -> Bool {
   match entry {
-    :limits(_) => true
+    :limits(given) => any measure: Measure {
+      @limits is some(limits)
+        and @ledger.vessels.get(name) is some(deposit)
+        and limits.reached_by(deposit).has(measure)
+        and limits.on(measure) is some(was)
+        and given.on(measure) is some(now)
+        and now > was
+    }
     :event(_, :clean(cleaning)) => cleaning.vessels.has(name)
     :event(_, :swap(swapped)) => name == swapped
     else => false
@@ -179,8 +191,12 @@ fn Season.apply(edit self, entry: Entry) {
   // An event that's refused changes nothing.
   claim if fails and entry is :event(_, _) { identical(self, before) }
 
-  // Only a limits line changes the limits, and only an event changes the date or a deposit.
-  claim @limits == if entry is :limits(limits) { limits } else { before.limits }
+  // Only a line that names a limit changes it, and only an event changes the date or a deposit.
+  claim every measure: Measure {
+    @limit_on(measure) == limit_after_entry(entry, measure, before.limit_on(measure))
+  }
+
+  claim if entry is not :limits(_) { @limits == before.limits }
   claim if succeeds {
     @last_date == if entry is :event(date, _) { date } else { before.last_date }
   }
@@ -206,7 +222,7 @@ fn Season.apply(edit self, entry: Entry) {
   // it.
   claim if succeeds {
     every name: Text {
-      if before.is_due(name) and not may_relieve(entry, name) { @is_due(name) }
+      if before.is_due(name) and not before.may_relieve(entry, name) { @is_due(name) }
     }
   }
 
