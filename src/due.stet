@@ -28,6 +28,16 @@ pub spec fn Limits.on(self, measure: Measure) -> Limit? {
   }
 }
 
+// Takes each limit that's given, and keeps the others.
+pub fn Limits.changed_by(self, given: Limits) -> Limits {
+  Limits {
+    scale: given.scale else @scale,
+    silt: given.silt else @silt,
+    biofilm: given.biofilm else @biofilm,
+    combined: given.combined else @combined,
+  }
+}
+
 fn Limits.is_reached(self, measure: Measure, deposit: Deposit) -> Bool {
   match measure {
     :scale => @scale is some(limit) and deposit.scale >= limit

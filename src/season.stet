@@ -196,7 +196,7 @@ fn Season.apply(edit self, entry: Entry) {
     @limit_on(measure) == limit_after_entry(entry, measure, before.limit_on(measure))
   }
 
-  claim if entry is not :limits(_) { @limits == before.limits }
+  claim if entry is :limits(_) { @limits != Limits {} } else { @limits == before.limits }
   claim if succeeds {
     @last_date == if entry is :event(date, _) { date } else { before.last_date }
   }
@@ -236,7 +236,10 @@ fn Season.apply(edit self, entry: Entry) {
 
       @ledger.add_vessel(name)
     }
-    :limits(limits) => @limits = limits
+    :limits(given) => {
+      limits = (@limits else Limits {}).changed_by(given)
+      @limits = if limits == Limits {} { none } else { limits }
+    }
     :event(date, event) => {
       record(edit @ledger, event)
       @last_date = date

@@ -16,14 +16,15 @@ grep -Eq '^V1 +36500 +36500 +36500 +109500$' out
 grep -Eq '^whole train +1647975000 +1647975000 +1647975000 +4943925000$' out
 test "$(sed '1,/^Due for cleaning/d' out)" = 'V300  scale'
 
-# With a lower limit, 201 vessels are due. Every line of that long report is compared.
+# With a second limit, 201 vessels are due. Every line of that long report is compared.
 echo 'limits silt=3650000' | cat large.log - | "$PROGRAM" > out
 awk 'BEGIN {
   print "Estimated deposits in mg, as of 2027-01-02\n\nvessel scale silt biofilm combined"
   for (i = 1; i <= 300; i++) print "V" i, 36500 * i, 36500 * i, 36500 * i, 109500 * i
   print "whole train 1647975000 1647975000 1647975000 4943925000"
   print "\nDue for cleaning, with the limits reached:"
-  for (i = 100; i <= 300; i++) print "V" i, "silt"
+  for (i = 100; i < 300; i++) print "V" i, "silt"
+  print "V300 scale, silt"
 }' > expected
 tr -s ' ' < out | diff expected -
 
