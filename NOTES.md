@@ -20,7 +20,7 @@
 6. An event that's refused changes nothing.
 7. A vessel that has reached a limit is always called due, and no other is.
 8. A replay applies every entry of the log once, as it's written and in order, or stops at the first mistake.
-9. A vessel that's due stays due until it's cleaned or swapped, or a limit that it has reached is raised.
+9. A vessel that's due stays due until it's cleaned or swapped, or a limit that it has reached is raised or removed.
 10. A limit stays in force until a later line names that same limit.
 
 ## Other rules that a user would notice

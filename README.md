@@ -25,7 +25,8 @@ A mistake in the log stops it with the line's number, no estimates and exit code
 | Line | Meaning |
 |-|-|
 | `vessels A1 A2 A3` | Adds clean vessels. A name is one word. |
-| `limits scale=20000 combined=45000` | A vessel is due once it holds this many mg. Give any of `scale`, `silt`, `biofilm` and `combined`. |
+| `limits scale=20000 combined=45000` | A vessel is due once it holds this many mg. Give any of `scale`, `silt`, `biofilm` and `combined`. A limit that the line doesn't name stays as it was. |
+| `limits scale=none` | Removes that limit, if it's set. |
 | `2027-01-04 day scale=0.04 silt=0.02 biofilm=0.01 flows A1=210 A2=180.5` | A filtration day: the mg of each kind that a liter of feed leaves behind (up to 6 decimals), and the cubic meters fed to each vessel (up to 3). A vessel that's left out was offline. |
 | `2027-01-06 clean acid 60% scale,silt A1 A2` | Removes that fraction (up to 2 decimals) of those kinds from those vessels. The chemistry's target loses the fraction twice over, here 84%. `acid` targets scale, `alkaline` silt, and `biocide` biofilm. |
 | `2027-01-06 swap A3` | Puts a new vessel in A3's place, under the same name. |
@@ -72,9 +73,10 @@ Proved of the ledger, for every input:
 
 Proved of a replay, for every log:
 - A line that's accepted is read as what it says: its date, names, numbers, chemistry and kinds, and a day's flows in their order. Only a line that's blank or a comment is skipped. Splitting a line into words, and the value of a written number or date, are left to Stet's own library.
-- The result is that of applying each entry once, in the log's order. That covers the vessels, every milligram in each, the last limits given and the last event's date.
+- The result is that of applying each entry once, in the log's order. That covers the vessels, every milligram in each, each limit and the last event's date.
 - A log is refused exactly when a line can't be read, adds a vessel that's already there, goes back in time, or has an event that the ledger refuses. The error has the first such line's number.
-- A vessel that's due stays due until it's cleaned or swapped, or the limits are replaced.
+- A limit stays in force until a later line names that same limit, and only `none` removes one.
+- A vessel that's due stays due until it's cleaned or swapped, or a limit that it has reached is raised or removed.
 - Neither the ledger nor the log's reader can panic.
 
 Proved of the report, up to the point where its rows are laid out as text:

@@ -28,14 +28,21 @@ pub spec fn Limits.on(self, measure: Measure) -> Limit? {
   }
 }
 
-// Takes each limit that's given, and keeps the others.
-pub fn Limits.changed_by(self, given: Limits) -> Limits {
-  Limits {
-    scale: given.scale else @scale,
-    silt: given.silt else @silt,
-    biofilm: given.biofilm else @biofilm,
-    combined: given.combined else @combined,
+// The new value of each limit that's named, which is none for one that's removed.
+pub type LimitChanges = Map<Measure, Limit?>
+
+pub fn Limits.changed_by(self, changes: LimitChanges) -> Limits {
+  var limits = self
+  for measure, limit in changes {
+    match measure {
+      :scale => limits.scale = limit
+      :silt => limits.silt = limit
+      :biofilm => limits.biofilm = limit
+      :combined => limits.combined = limit
+    }
   }
+
+  limits
 }
 
 fn Limits.is_reached(self, measure: Measure, deposit: Deposit) -> Bool {

@@ -6,7 +6,7 @@ import time { Date }
 import unicode
 import ./cleaning { Chemistry, Cleaning, Fraction, Ratio }
 import ./deposit { Kind }
-import ./due { Limit, Limits, Measure }
+import ./due { Limit, LimitChanges, Measure }
 import ./filtration { Concentration, CubicMeters, Day, Feed, Flow, MilligramsPerLiter }
 import ./wording {
   name_in, says_cleaning, says_day, says_entry, says_event, says_feed, says_flows, says_limits,
@@ -14,7 +14,7 @@ import ./wording {
 }
 
 pub type Event = day(Day) | clean(Cleaning) | swap(Text)
-pub type Entry = vessels(List<Text>) | limits(Limits) | event(Date, Event)
+pub type Entry = vessels(List<Text>) | limits(LimitChanges) | event(Date, Event)
 
 pub type SyntaxError =
   | expected(what: Text, found: Text?)  // `found` is none if the line left it out.
@@ -113,24 +113,25 @@ fn parse_kind(word: Str) -> Kind {
   Kind.from_name(word) else fail SyntaxError.expected("scale, silt or biofilm", word)
 }
 
-// scale=60000 combined=100000
-fn parse_limits(words: [Str]) -> Limits {
+// scale=60000 combined=100000 silt=none
+fn parse_limits(words: [Str]) -> LimitChanges {
   claim if succeeds { says_limits(words, result) }
 
-  var limits = Limits {}
+  var changes = LimitChanges()
   for name, value in parse_pairs(words, "a limit such as scale=60000") {
     measure = Measure.from_name(name)
       else fail SyntaxError.expected("scale, silt, biofilm or combined", name)
-    limit = read_limit(value) else fail SyntaxError.expected("whole milligrams, 1 or more", value)
-    match measure {
-      :scale => limits.scale = limit
-      :silt => limits.silt = limit
-      :biofilm => limits.biofilm = limit
-      :combined => limits.combined = limit
-    }
+    changes[measure] = parse_limit(value)
   }
 
-  limits
+  changes
+}
+
+fn parse_limit(text: Str) -> Limit? {
+  if text == "none" { return none }
+  some(
+    read_limit(text) else fail SyntaxError.expected("whole milligrams, 1 or more, or none", text)
+  )
 }
 
 // scale=0.04 silt=0.02 biofilm=0.01 flows A1=210 A2=198.5

@@ -3,6 +3,11 @@ fn event_of(words: Str) -> Event {
   event
 }
 
+fn changes_of(words: Str) -> List<(Measure, Limit?)> {
+  some(:limits(changes)) = parse_entry("limits {words}") else panic("that's a limits line")
+  changes.map((measure, limit) => (measure, limit))
+}
+
 fn error_of(line: Str) -> Text {
   _ = parse_entry(line) catch e { return "{e}" }
   "no error"
@@ -23,9 +28,9 @@ test "a no-break space separates words, and is never part of a name" {
 }
 
 test "limits" {
-  expect parse_entry("limits silt=2") == :limits(Limits { silt: 2 })
-  expect parse_entry("limits combined=4 biofilm=3 scale=1")
-    == :limits(Limits { scale: 1, biofilm: 3, combined: 4 })
+  expect changes_of("silt=2") == [(:silt, 2)]
+  expect changes_of("combined=4 biofilm=3 scale=1") == [(:combined, 4), (:biofilm, 3), (:scale, 1)]
+  expect changes_of("scale=none silt=4000") == [(:scale, none), (:silt, 4000)]
 }
 
 test "a day" {
@@ -53,8 +58,12 @@ test "mistakes in the train's setup" {
   expect error_of("vessels A B A") == `"A" is given twice`
   expect error_of("limits") == "expected a limit such as scale=60000"
   expect error_of("limits rust=1") == `expected scale, silt, biofilm or combined, but found "rust"`
-  expect error_of("limits silt=1 silt=2") == `"silt" is given twice`
-  expect error_of("limits silt=0") == `expected whole milligrams, 1 or more, but found "0"`
+  expect error_of("limits silt={each("1", "none")} silt={each("2", "none")}")
+    == `"silt" is given twice`
+
+  bad = each("0", "-1", "None", "NONE", "")
+  expect error_of("limits silt={bad}")
+    == "expected whole milligrams, 1 or more, or none, but found \"{bad}\""
 }
 
 test "mistakes in an event's start" {

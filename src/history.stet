@@ -56,7 +56,7 @@ pub spec fn mass_after(entries: [Entry], name: Text, kind: Kind) -> Int {
 
 // A limit stays in force until an entry names that same limit.
 pub spec fn limit_after_entry(entry: Entry, measure: Measure, limit: Limit?) -> Limit? {
-  if entry is :limits(limits) and limits.on(measure) is some(given) { given } else { limit }
+  if entry is :limits(changes) and changes.has(measure) { changes[measure] } else { limit }
 }
 
 // The limit that's in force on one measure, which starts with none.

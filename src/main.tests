@@ -107,3 +107,20 @@ test "a limits line keeps the limits that it doesn't name" with scenarios {
       == one_day_report("{due_heading}\nA  scale, silt\nB  silt")
   })
 }
+
+test "none removes a limit, even one that isn't set" with scenarios {
+  with_tool(() => {
+    log = "vessels A B\nlimits scale=7000 combined=14700\n{one_day}"
+    expect run_command("", input: "{log}limits scale=none silt=4000 biofilm=none\n")
+      == one_day_report("{due_heading}\nA  silt, combined")
+  })
+}
+
+test "having no limit left isn't reported as having no vessel due" with scenarios {
+  with_tool(() => {
+    expected = one_day_report("The log sets no limits, so it can't say which vessels are due.")
+    log = "vessels A B\nlimits scale=7000\nlimits silt=1\n{one_day}"
+    expect run_command("", input: "{log}limits silt=none\nlimits scale=none\n") == expected
+    expect run_command("", input: "vessels A B\nlimits silt=none\n{one_day}") == expected
+  })
+}

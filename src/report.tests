@@ -11,13 +11,15 @@ type Hundredths = Int where 0 <= it <= 10_000  // Of a percent.
 type SmallLimit = Int where 1 <= it <= 1_000_000
 type DaysLater = Int where 0 <= it <= 400
 
+type Setting = unnamed | set(SmallLimit) | removed  // What a line says of one limit.
+
 // A list of vessels is in any order, and its repeats are dropped.
 type Step =
   | day(feed: [NanogramsPerLiter; 3], flows: List<(Vessel, Liters)>)
   | clean(chemistry: Index, percent: Hundredths, kinds: [Bool; 3], vessels: List<Vessel>)
   | swap(vessel: Vessel)
   | add(vessels: List<Vessel>)
-  | limits([SmallLimit?; 4])
+  | limits([Setting; 4])
 
 const vessel_names: List<Text> = ["B", "A10", "b", "A2"]
 const kind_names: List<Text> = ["scale", "silt", "biofilm"]
@@ -39,7 +41,7 @@ fn Step.named(self) -> List<Vessel> {
 // Whether a line can say this step, since none of a line's lists may be empty.
 fn Step.can_be_written(self) -> Bool {
   match self {
-    :limits(limits) => limits.any(limit => limit is not none)
+    :limits(settings) => settings.any(setting => setting != :unnamed)
     :clean(_, _, kinds, vessels) => kinds.has(true) and not vessels.is_empty()
     :day(_, _) | :swap(_) | :add(_) => not @named().is_empty()
   }
@@ -52,6 +54,14 @@ fn decimal(units: Int, places: Int) -> Text {
     "{units}e-{places}"
   } else {
     "{units / one}.{(units % one).zero_pad(places)}"
+  }
+}
+
+fn Setting.word(self, name: Str) -> Text? {
+  match self {
+    :unnamed => none
+    :set(limit) => "{name}={limit}"
+    :removed => "{name}=none"
   }
 }
 
@@ -69,8 +79,8 @@ fn Step.line(self, date: Date) -> Text {
     }
     :swap(_) => "{date} swap {names}\n"
     :add(_) => "vessels {names}\n"
-    :limits(limits) => {
-      pairs = [0, 1, 2, 3].filter_map(i => limits[i].map(limit => "{measure_names[i]}={limit}"))
+    :limits(settings) => {
+      pairs = [0, 1, 2, 3].filter_map(i => settings[i].word(measure_names[i]))
       "limits {pairs.join(" ")}\n"
     }
   }
@@ -112,9 +122,10 @@ fn Model.write(edit self, step: Step, date: Date) {
 
   @log += step.line(date)
   if step is :add(_) { @train += step.named() }
-  if step is :limits(limits) {
-    for i, limit in limits {
-      if limit is not none { @limits[i] = limit }
+  if step is :limits(settings) {
+    for i, setting in settings {
+      if setting is :set(limit) { @limits[i] = limit }
+      if setting is :removed { @limits[i] = none }
     }
   }
 

@@ -13,7 +13,7 @@ import ./history {
 }
 import ./ledger { Ledger, Refusal }
 
-// Where a log ends up. `limits` and `last_date` are none if it had no limits or no events.
+// Where a log ends up. `limits` is none if no limit is left, and `last_date` if it had no events.
 pub data Season { ledger: Ledger, limits: Limits? = none, last_date: Date? = none }
 
 pub type Problem =
@@ -161,16 +161,15 @@ pub spec fn Season.is_due(self, name: Text) -> Bool {
     and not limits.allow(deposit)
 }
 
-// Whether the entry cleans or swaps this vessel, or raises a limit that it has reached.
+// Whether the entry cleans or swaps this vessel, or raises or removes a limit that it has reached.
 spec fn Season.may_relieve(self, entry: Entry, name: Text) -> Bool {
   match entry {
-    :limits(given) => any measure: Measure {
+    :limits(changes) => any measure, limit in changes {
       @limits is some(limits)
         and @ledger.vessels.get(name) is some(deposit)
         and limits.reached_by(deposit).has(measure)
         and limits.on(measure) is some(was)
-        and given.on(measure) is some(now)
-        and now > was
+        and if limit is some(now) { now > was } else { true }
     }
     :event(_, :clean(cleaning)) => cleaning.vessels.has(name)
     :event(_, :swap(swapped)) => name == swapped
@@ -236,8 +235,8 @@ fn Season.apply(edit self, entry: Entry) {
 
       @ledger.add_vessel(name)
     }
-    :limits(given) => {
-      limits = (@limits else Limits {}).changed_by(given)
+    :limits(changes) => {
+      limits = (@limits else Limits {}).changed_by(changes)
       @limits = if limits == Limits {} { none } else { limits }
     }
     :event(date, event) => {

@@ -14,21 +14,21 @@ const sample = """
   vessels C
   2027-01-03 swap B
   2027-01-03 day scale=0.001 silt=0 biofilm=0 flows B=1 C=2
-  limits silt=700
+  limits scale=none silt=700
   """
 
 test "events are applied in the log's order, and each limit's last value holds" {
   season = replay(sample)
   expect season.ledger.vessels.values()
     == [Deposit { scale: 750, silt: 750, biofilm: 300 }, Deposit { scale: 1 }, Deposit { scale: 2 }]
-  expect season.limits == Limits { scale: 1, silt: 700 }
+  expect season.limits == Limits { silt: 700 }
   expect season.last_date == Date.of(2027, 1, 3)
 }
 
 test "a vessel that's due is still due after another is added" {
   season = replay(sample + "\nvessels D")
   limits = season.limits else panic("the sample sets limits")
-  expect limits.due_vessels(season.ledger).keys() == ["A", "B", "C"]
+  expect limits.due_vessels(season.ledger).keys() == ["A"]
 }
 
 const events: List<Text> = [

@@ -5,7 +5,7 @@ import time { Date }
 import unicode
 import ./cleaning { Cleaning }
 import ./deposit { Kind }
-import ./due { Limit, Limits }
+import ./due { LimitChanges, Measure }
 import ./entry { Entry, Event, Percent }
 import ./filtration { Concentration, CubicMeters, Day, Feed, Flow, MilligramsPerLiter }
 
@@ -46,22 +46,25 @@ pub spec fn says_names(words: [Str], names: [Text]) -> Bool {
   names.size == words.size and every at, name in names { name == words[at] }
 }
 
-// A limit is set exactly if a word gives it.
-pub spec fn says_limit(words: [Str], name: Str, limit: Limit?) -> Bool {
-  if limit is some(most) {
+// A limit is changed exactly if a word names it, and is removed only by the value `none`.
+spec fn says_limit(words: [Str], name: Str, changes: LimitChanges, measure: Measure) -> Bool {
+  if changes.has(measure) {
     any word in words {
-      name_in(word) == name.bytes and parsed_int(value_in(word)) == most
+      name_in(word) == name.bytes and match changes[measure] {
+        some(most) => parsed_int(value_in(word)) == most
+        none => value_in(word) == "none".bytes
+      }
     }
   } else {
     every word in words { name_in(word) != name.bytes }
   }
 }
 
-pub spec fn says_limits(words: [Str], limits: Limits) -> Bool {
-  says_limit(words, "scale", limits.scale)
-    and says_limit(words, "silt", limits.silt)
-    and says_limit(words, "biofilm", limits.biofilm)
-    and says_limit(words, "combined", limits.combined)
+pub spec fn says_limits(words: [Str], changes: LimitChanges) -> Bool {
+  says_limit(words, "scale", changes, :scale)
+    and says_limit(words, "silt", changes, :silt)
+    and says_limit(words, "biofilm", changes, :biofilm)
+    and says_limit(words, "combined", changes, :combined)
 }
 
 pub spec fn says_cleaning(words: [Str], cleaning: Cleaning) -> Bool {
@@ -88,7 +91,7 @@ pub spec fn says_event(words: [Str], event: Event) -> Bool {
 pub spec fn says_entry(words: [Str], entry: Entry) -> Bool {
   words.size > 0 and match entry {
     :vessels(names) => words[0] == "vessels" and says_names(words[1..], names)
-    :limits(limits) => words[0] == "limits" and says_limits(words[1..], limits)
+    :limits(changes) => words[0] == "limits" and says_limits(words[1..], changes)
     :event(date, event) => Date.parse(words[0]) == date and says_event(words[1..], event)
   }
 }
