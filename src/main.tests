@@ -124,3 +124,40 @@ test "having no limit left isn't reported as having no vessel due" with scenario
     expect run_command("", input: "vessels A B\nlimits silt=none\n{one_day}") == expected
   })
 }
+
+test "a vessel called #2 is refused, and doesn't vanish" with scenarios {
+  with_tool(() => {
+    day = "2027-01-04 day scale=0.04 silt=0.02 biofilm=0.01 flows A=100 #2=300"
+    advice = "a name can't start with #, and a comment here needs a space after the #"
+    expect run_command("", input: "vessels A #2 #3\nlimits scale=8000\n{day} #3=300\n")
+      == CommandResult { exit_code: 1, stderr: "foulant: line 1: found \"#2\", but {advice}\n" }
+    expect run_command("", input: "vessels A\nlimits scale=8000\n{day}\n")
+      == CommandResult { exit_code: 1, stderr: "foulant: line 3: found \"#2=300\", but {advice}\n" }
+  })
+}
+
+test "every other comment stays a comment, and PV#2 is a good name" with scenarios {
+  log = """
+    vessels A PV#2 # rack #1
+    limits scale=7200
+      #2027-01-03 day scale=1 silt=1 biofilm=1 flows A=1
+    2027-01-04 day scale=0.04 silt=0.02 biofilm=0.01 flows A=210 PV#2=180
+    2027-01-05 swap A #worn #2
+
+    """
+  stdout = """
+    Estimated deposits in mg, as of 2027-01-05
+
+    vessel       scale  silt  biofilm  combined
+    A                0     0        0         0
+    PV#2          7200  3600     1800     12600
+    whole train   7200  3600     1800     12600
+
+    Due for cleaning, with the limits reached:
+    PV#2  scale
+
+    """
+  with_tool(() => {
+    expect run_command("", input: log) == CommandResult { stdout }
+  })
+}
