@@ -45,6 +45,11 @@ pub fn parse_entry(line: Str) -> Entry? {
     }
   }
 
+  // A word that could start a comment is never read as a name.
+  claim if succeeds {
+    every word in words_of(line) { not word.starts_with("#") }
+  }
+
   words = unicode.words(line)
   comment_at = words.find_where(word => word.starts_with("#")) else words.size
   if comment_at == 0 { return none }

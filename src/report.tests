@@ -267,3 +267,26 @@ test "a season reads the same with any kind of space" (steps: List<(Step, DaysLa
   expected = replay(log)
   for gap in white_space.filter(is_gap) { expect replay(log.replace(" ", "{gap}")) == expected }
 }
+
+test "a comment changes nothing, unless it could be a name and is refused" (
+  above: List<(Step, DaysLater)>,
+  text: Text,
+) {
+  log = log_of(above).trim_suffix("\n")
+  expected = replay(log)
+  note = unicode.words(text).join(" ")
+  for start in [" ", "#", "w", "/", ":", "\u{662}", "\u{ff12}"] {
+    expect replay("{log} #{start}{note} #2") == expected
+  }
+
+  for digit in 0..=9 {
+    expect replay("{log}\n #{digit}{note}") == expected
+    if log.is_empty() or log.ends_with("# nothing happened") { continue }
+    _ = replay("{log} #{digit}{note}") catch e {
+      expect e.line_number == log.count("\n") + 1
+      continue
+    }
+
+    panic("the log was accepted")
+  }
+}

@@ -96,8 +96,14 @@ pub spec fn says_entry(words: [Str], entry: Entry) -> Bool {
   }
 }
 
-// A line's words, up to any comment.
+// Whether this word can only be the start of a comment. One such as #2 could also be a name.
+spec fn is_plainly_comment(word: Str) -> Bool {
+  word.starts_with("#") and not (word.size > 1 and '0' <= word[1] <= '9')
+}
+
+// A line's words, up to what's plainly a comment. A line never starts with a name.
 pub spec fn words_of(line: Str) -> [Str] {
   words = unicode.words(line)
-  words[..words.find_where(word => word.starts_with("#")) else words.size]
+  if words.size > 0 and words[0].starts_with("#") { return [] }
+  words[..words.find_where(is_plainly_comment) else words.size]
 }
