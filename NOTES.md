@@ -8,7 +8,7 @@
 - **Must the log's last line end in a line feed?** It needn't, since some editors leave it out. So a log that's cut off in `A3=220` is read as `A3=22`, and an event that's appended to an unfinished comment or `vessels` line is lost. Requiring the line feed would catch the first, and warn of the second if the log is replayed before the append.
 - **Should a `day` line that's repeated be refused?** It counts twice, even if it was pasted twice by mistake. Refusing it would also refuse a day that's split into equal halves.
 - **Should a date far in the future be refused?** 2072 for 2027 is accepted, and heads the report, until the next event is refused for going backward. No mass depends on it. Refusing it needs the clock or a longest gap.
-- **Which names may a vessel have?** Any word. So `#2` starts a comment, and that vessel, its flow and the rest of each such line are left out with no error. Names that only look alike, such as one with a zero-width space, are different vessels. Allowing only some characters would catch the look-alikes, and requiring a space after `#` would catch `#2`.
+- **Which names may a vessel have?** Any word that doesn't start with `#`. Names that only look alike, such as one with a zero-width space, are different vessels. Allowing only some characters would catch the look-alikes.
 - **Is a milligram a day fine enough?** Rounding isn't carried from day to day, so a vessel can drift by up to 1 mg of each kind for each `day` line. Two that each gain 0.4 mg a day end a year with 0 and 365 mg, and not 146 each. Keeping nanograms would end that.
 
 ## Rules that must always hold

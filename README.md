@@ -31,7 +31,7 @@ A mistake in the log stops it with the line's number, no estimates and exit code
 | `2027-01-06 clean acid 60% scale,silt A1 A2` | Removes that fraction (up to 2 decimals) of those kinds from those vessels. The chemistry's target loses the fraction twice over, here 84%. `acid` targets scale, `alkaline` silt, and `biocide` biofilm. |
 | `2027-01-06 swap A3` | Puts a new vessel in A3's place, under the same name. |
 
-Dates can't go backward. A word that starts with `#` begins a comment.
+Dates can't go backward. A word that starts with `#` begins a comment, so a name can't start with one, though `PV#2` is fine. If that word has a digit straight after its `#`, as `#2` does, and isn't the line's first, it could be meant as a name, and the line is refused. Write `# 2` for a comment.
 
 ## The library
 
@@ -72,7 +72,7 @@ Proved of the ledger, for every input:
 - The vessels that are called due are exactly those that have reached a limit, in the train's order, each with just the limits that it has reached.
 
 Proved of a replay, for every log:
-- A line that's accepted is read as what it says: its date, names, numbers, chemistry and kinds, and a day's flows in their order. Only a line that's blank or a comment is skipped. Splitting a line into words, and the value of a written number or date, are left to Stet's own library.
+- A line that's accepted is read as what it says: its date, names, numbers, chemistry and kinds, and a day's flows in their order. Only a line that's blank or a comment is skipped, and a word such as `#2` after a line's first never starts a comment or names a vessel. Splitting a line into words, and the value of a written number or date, are left to Stet's own library.
 - The result is that of applying each entry once, in the log's order. That covers the vessels, every milligram in each, each limit and the last event's date.
 - A log is refused exactly when a line can't be read, adds a vessel that's already there, goes back in time, or has an event that the ledger refuses. The error has the first such line's number.
 - A limit stays in force until a later line names that same limit, and only `none` removes one.
@@ -85,7 +85,7 @@ Proved of the report, up to the point where its rows are laid out as text:
 
 Only tested:
 - Which lines can be read: that a well-formed one is accepted, and that one with a repeat, a stray word or a line break inside it is refused.
-- That any kind of space separates words.
+- That any kind of space separates words, and that every other comment is accepted.
 - Which reason an error gives, and its wording.
 - Putting the report together: its headings, date and columns, and the names of the limits beside a due vessel.
 - The command's reading of its input, its printing and its exit codes.

@@ -19,6 +19,7 @@ pub type Entry = vessels(List<Text>) | limits(LimitChanges) | event(Date, Event)
 pub type SyntaxError =
   | expected(what: Text, found: Text?)  // `found` is none if the line left it out.
   | repeated(Text)
+  | name_or_comment(Text)  // A word such as #2, which could be meant as either.
 
 SyntaxError is Shown {
   fn text(self) -> Text {
@@ -26,6 +27,10 @@ SyntaxError is Shown {
       :expected(what, some(found)) => "expected {what}, but found \"{found}\""
       :expected(what, none) => "expected {what}"
       :repeated(word) => "\"{word}\" is given twice"
+      :name_or_comment(word) => {
+        advice = "a name can't start with #, and a comment here needs a space after the #"
+        "found \"{word}\", but {advice}"
+      }
     }
   }
 }
@@ -53,6 +58,11 @@ pub fn parse_entry(line: Str) -> Entry? {
   words = unicode.words(line)
   comment_at = words.find_where(word => word.starts_with("#")) else words.size
   if comment_at == 0 { return none }
+
+  // If this was meant as a vessel, it would be lost with the rest of the line.
+  if words.get(comment_at) is some(word) and word.get(1) is some('0'..='9') {
+    fail SyntaxError.name_or_comment(word)
+  }
 
   (first, rest) = (words[0], words[1..comment_at])
   match first {

@@ -10,8 +10,8 @@ import ./entry { Entry, Event, Percent }
 import ./filtration { Concentration, CubicMeters, Day, Feed, Flow, MilligramsPerLiter }
 
 // The two sides of a word such as A1=210.
-pub spec fn name_in(word: Str) -> [u8] { word.cut_last('=').0 }
-pub spec fn value_in(word: Str) -> [u8] { word.cut_last('=').1 else [] }
+pub spec fn name_in(word: Str) -> [u8] { word.bytes.cut_last('=').0 }
+pub spec fn value_in(word: Str) -> [u8] { word.bytes.cut_last('=').1 else [] }
 
 spec fn says_concentration(words: [Str], name: Str, concentration: Concentration) -> Bool {
   any word in words {
