@@ -161,3 +161,11 @@ test "every other comment stays a comment, and PV#2 is a good name" with scenari
     expect run_command("", input: log) == CommandResult { stdout }
   })
 }
+
+test "a stretch of zero bytes in a comment can't hide a day" with scenarios {
+  with_tool(() => {
+    log = "vessels A B\nlimits scale=8000\n# note{"\u{0}".repeat(8)} A=210 B=180\n"
+    stderr = "foulant: line 3: the line has a zero byte in it, so the log may be damaged\n"
+    expect run_command("", input: log) == CommandResult { exit_code: 1, stderr }
+  })
+}
