@@ -290,3 +290,22 @@ test "a comment changes nothing, unless it could be a name and is refused" (
     panic("the log was accepted")
   }
 }
+
+test "a stretch of zero bytes is refused at the line where it starts" (
+  steps: List<(Step, DaysLater)>,
+  position: u16,
+  length: u8,
+) {
+  // A stretch may also start in the middle of a character, or run to the log's end.
+  var log = copy "\u{feff}{log_of(steps).replace("\n", " # 25 °C\r\n")}".bytes
+  start = Int(position) % log.size
+  for at in start..min(start + 1 + length, log.size) { log[at] = 0 }
+
+  line_number = log[..start].count(byte => byte == '\n') + 1
+  _ = replay(log) catch e {
+    expect "{e}" == "line {line_number}: the line has a zero byte in it, so the log may be damaged"
+    return
+  }
+
+  panic("the log was accepted")
+}

@@ -109,6 +109,9 @@ pub fn replay(log: [u8]) -> Season {
       and every at in 0..line_number - 1 { is_valid(lines, at) }
   }
 
+  // A log that a power cut has left partly zeroed never passes for a whole one.
+  claim if log.has(0) { fails }
+
   var season = Season { ledger: Ledger() }
   for index, line in lines_of(log) {
     invariant season.results_from(entries_on(lines[..index]))
