@@ -33,6 +33,8 @@ A mistake in the log stops it with the line's number, no estimates and exit code
 
 Dates can't go backward. A word that starts with `#` begins a comment, so a name can't start with one, though `PV#2` is fine. If that word has a digit straight after its `#`, as `#2` does, and isn't the line's first, it could be meant as a name, and the line is refused. Write `# 2` for a comment.
 
+A line that holds a zero byte is refused, even in a comment, since a power cut can leave zeros where events were.
+
 ## The library
 
 Add it to your project with `stet add DIR local/foulant`, where DIR is this folder. Then call `foulant.replay` on a log, or drive a ledger yourself:
@@ -75,6 +77,7 @@ Proved of a replay, for every log:
 - A line that's accepted is read as what it says: its date, names, numbers, chemistry and kinds, and a day's flows in their order. Only a line that's blank or a comment is skipped, and a word such as `#2` after a line's first never starts a comment or names a vessel. Splitting a line into words, and the value of a written number or date, are left to Stet's own library.
 - The result is that of applying each entry once, in the log's order. That covers the vessels, every milligram in each, each limit and the last event's date.
 - A log is refused exactly when a line can't be read, adds a vessel that's already there, goes back in time, or has an event that the ledger refuses. The error has the first such line's number.
+- A log that holds a zero byte is never accepted.
 - A limit stays in force until a later line names that same limit, and only `none` removes one.
 - A vessel that's due stays due until it's cleaned or swapped, or a limit that it has reached is raised or removed.
 - Neither the ledger nor the log's reader can panic.

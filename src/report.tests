@@ -274,7 +274,7 @@ test "a comment changes nothing, unless it could be a name and is refused" (
 ) {
   log = log_of(above).trim_suffix("\n")
   expected = replay(log)
-  note = unicode.words(text).join(" ")
+  note = unicode.words(text.replace("\u{0}", " ")).join(" ")  // No line break or zero byte.
   for start in [" ", "#", "w", "/", ":", "\u{662}", "\u{ff12}"] {
     expect replay("{log} #{start}{note} #2") == expected
   }

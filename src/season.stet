@@ -17,6 +17,7 @@ import ./ledger { Ledger, Refusal }
 pub data Season { ledger: Ledger, limits: Limits? = none, last_date: Date? = none }
 
 pub type Problem =
+  | zero_byte
   | not_utf8
   | stray_line_break(Char)
   | syntax(SyntaxError)
@@ -26,6 +27,7 @@ pub type Problem =
 Problem is Shown {
   fn text(self) -> Text {
     match self {
+      :zero_byte => "the line has a zero byte in it, so the log may be damaged"
       :not_utf8 => "the line isn't UTF-8"
       :stray_line_break(c) => {
         code = Int(c).hex(4).upper_ascii()
@@ -48,8 +50,23 @@ const byte_order_mark = "\u{feff}"
 
 fn lines_of(log: [u8]) -> List<[u8]> {
   claim result == (log.strip_prefix("\u{feff}") else log).parts('\n')
+  claim if log.has(0) {
+    any line in result { line.has(0) }
+  }
 
+  proof zero_is_on_a_line(log.strip_prefix(byte_order_mark) else log)
   (log.strip_prefix(byte_order_mark) else log).split('\n').list()
+}
+
+// Splitting a text into lines loses no zero byte.
+proof fn zero_is_on_a_line(text: [u8]) {
+  decreases text.size
+  claim if text.has(0) {
+    any line in text.parts('\n') { line.has(0) }
+  }
+
+  end = text.find_or_end('\n')
+  if end < text.size { zero_is_on_a_line(text[end + 1..]) }
 }
 
 // The entries on these lines, in order.
@@ -133,6 +150,12 @@ fn read_line(line: [u8]) -> Entry? {
   claim if succeeds {
     line.utf8() is some(text) and identical(result, parse_entry(text))
   }
+
+  claim if line.has(0) { fails }
+
+  // A power cut can leave zeros in place of events. They may start in the middle of a character, so
+  // this comes before the test for UTF-8.
+  if line.has(0) { fail Problem.zero_byte }
 
   text = line.utf8() else fail Problem.not_utf8
 
