@@ -254,6 +254,8 @@ fn Season.apply(edit self, entry: Entry) {
   match entry {
     :vessels(names) => for at, name in names {
       invariant @ledger.vessels.keys() == train + names[..at]
+
+      // Every name so far was new, and adding it changed no deposit.
       invariant are_new(names[..at], train)
       invariant every each: Text {
         every kind: Kind { @ledger.held(each, kind) == before.ledger.held(each, kind) }
