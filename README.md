@@ -35,6 +35,11 @@ Dates can't go backward. A word that starts with `#` begins a comment, so a name
 
 A line that holds a zero byte is refused, even in a comment, since a power cut can leave zeros where events were.
 
+Watch for these, which give no error:
+- **A log that's cut off, or appended to in the middle of a line, may be misread.** One that's cut off in `A3=220` is read as `A3=22`, and an event that's appended to an unfinished comment is lost.
+- **A day that's pasted twice counts twice.**
+- **Rounding can move a vessel by up to 1 mg of each kind for each `day` line.** Two that each gain 0.4 mg a day end a year with 0 and 365 mg, and not 146 each.
+
 ## The library
 
 Add it to your project with `stet add DIR local/foulant`, where DIR is this folder. Then call `foulant.replay` on a log, or drive a ledger yourself:
@@ -76,8 +81,7 @@ Proved of the ledger, for every input:
 Proved of a replay, for every log:
 - A line that's accepted is read as what it says: its date, names, numbers, chemistry and kinds, and a day's flows in their order. Only a line that's blank or a comment is skipped, and a word such as `#2` after a line's first never starts a comment or names a vessel. Splitting a line into words, and the value of a written number or date, are left to Stet's own library.
 - The result is that of applying each entry once, in the log's order. That covers the vessels, every milligram in each, each limit and the last event's date.
-- A log is refused exactly when a line can't be read, adds a vessel that's already there, goes back in time, or has an event that the ledger refuses. The error has the first such line's number.
-- A log that holds a zero byte is never accepted.
+- A log is refused exactly when a line can't be read, adds a vessel that's already there, goes back in time, or has an event that the ledger refuses. The error has the first such line's number. A line that holds a zero byte can never be read.
 - A limit stays in force until a later line names that same limit, and only `none` removes one.
 - A vessel that's due stays due until it's cleaned or swapped, or a limit that it has reached is raised or removed.
 - Neither the ledger nor the log's reader can panic.
@@ -88,9 +92,9 @@ Proved of the report, up to the point where its rows are laid out as text:
 
 Only tested:
 - Which lines can be read: that a well-formed one is accepted, and that one with a repeat, a stray word or a line break inside it is refused.
-- That any kind of space separates words, and that every other comment is accepted.
+- That any kind of space separates words, and that a comment is accepted unless it starts like `#2`.
 - Which reason an error gives, and its wording.
 - Putting the report together: its headings, date and columns, and the names of the limits beside a due vessel.
 - The command's reading of its input, its printing and its exit codes.
 
-The tests compare generated seasons with a plain model after each step. Those have up to four vessels that are added at any time, changing dates and limits, flows in any order, and mistakes. A script runs 3,650 days of 300 vessels through the built command, and compares every line of the report. No rule rests on a check at run time.
+The tests compare generated seasons with a plain model after each step. Those have up to four vessels that are added at any time, changing dates, limits that are set and removed, flows in any order, and mistakes. A script runs 3,650 days of 300 vessels through the built command, and compares every line of the report. No rule rests on a check at run time.
