@@ -14,6 +14,10 @@ None.
 8. A replay applies every entry of the log once, as it's written and in order, or stops at the first mistake.
 9. A vessel that's due stays due until it's cleaned or swapped, or a limit that it has reached is raised or removed.
 10. A limit stays in force until a later line names that same limit.
+11. A `due on` date is never a day early or late for the vessel's pace, however large the masses.
+12. Logging a cleaning or a swap never brings a vessel's due date forward.
+13. The plan says `due since` of exactly the vessels that the report calls due.
+14. Asking for a plan changes neither the report nor which logs are accepted.
 
 ## Other rules that a user would notice
 - A feed analysis says how many mg of each kind a liter of feed *leaves behind*, and the day's estimate is that times the flow. So a lab's raw concentration has to be scaled by the part that sticks before it's logged.
@@ -32,3 +36,9 @@ None.
 - Limits come from the log, with no defaults. With none set, or none left, the report says that it can't tell which vessels are due.
 - A limit of 0 is refused. `none` has to be in lower case, and counts as giving that limit.
 - Vessels are reported in the order in which they were added, and their names are case-sensitive. Names that only look alike, such as one with a zero-width space, are different vessels.
+- A plan has a line for every vessel. Those that are due now come first, then those that will be due, those that won't be by the plan's end, and those that were never fed. The first two groups go by date, and the train's order settles the rest.
+- A date on which a vessel was fed counts toward its pace even if it gained nothing, and however long ago it was.
+- A vessel whose pace is 0 for every limit in force is `not due by` the plan's end.
+- A run of being due may pass from one limit to another, so the limits beside `due since` needn't have been reached on that date.
+- A `limits` line that makes a vessel due takes the date of the last event above it. One that leaves it under every limit ends its run, even if the next line puts the limit back.
+- A plan ends on 9999-12-31 at the latest.
