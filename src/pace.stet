@@ -13,6 +13,8 @@ pub const default_recent: RecentDates = 14
 // Milligrams that a vessel gained. With swaps in between, that can be more than a Deposit holds.
 pub data Gain { scale: i128 = 0, silt: i128 = 0, biofilm: i128 = 0 }
 
+pub fn Gain.combined(self) -> i128 { @scale + @silt + @biofilm }
+
 fn Gain.plus(self, other: Gain) -> Gain {
   Gain { scale: @scale + other.scale, silt: @silt + other.silt, biofilm: @biofilm + other.biofilm }
 }
