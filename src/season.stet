@@ -48,7 +48,7 @@ LogError is Shown {
 
 const byte_order_mark = "\u{feff}"
 
-fn lines_of(log: [u8]) -> List<[u8]> {
+internal fn lines_of(log: [u8]) -> List<[u8]> {
   claim result == (log.strip_prefix("\u{feff}") else log).parts('\n')
   claim if log.has(0) {
     any line in result { line.has(0) }
@@ -135,7 +135,7 @@ pub fn replay(log: [u8]) -> Season {
     invariant every at in 0..index { is_valid(lines, at) }
 
     proof total_is_known(season, entries_on(lines[..index]))
-    season.apply_line(line) catch problem { fail LogError { line_number: index + 1, problem } }
+    _ = season.apply_line(line) catch problem { fail LogError { line_number: index + 1, problem } }
   }
 
   season
@@ -167,11 +167,12 @@ fn read_line(line: [u8]) -> Entry? {
   parse_entry(text) catch error { fail Problem.syntax(error) }
 }
 
-fn Season.apply_line(edit self, line: [u8]) {
+// Returns the entry that it applied, or none if the line has none.
+internal fn Season.apply_line(edit self, line: [u8]) -> Entry? {
   // The report's date never goes backward.
   claim if old @last_date is some(was) { @last_date is some(now) and was <= now }
 
-  entry = read_line(line) else return
+  entry = try read_line(line)
 
   // A cleaning takes a fraction of what's there by then, so the order of events matters.
   if entry is :event(date, _) and @last_date is some(previous) and date < previous {
@@ -179,12 +180,20 @@ fn Season.apply_line(edit self, line: [u8]) {
   }
 
   @apply(entry) catch refusal { fail Problem.refused(refusal) }
+  entry
 }
 
 pub spec fn Season.is_due(self, name: Text) -> Bool {
   @limits is some(limits)
     and @ledger.vessels.get(name) is some(deposit)
     and not limits.allow(deposit)
+}
+
+// The limits that this vessel has reached.
+internal fn Season.reached_by(self, name: Str) -> List<Measure> {
+  limits = @limits else return []
+  deposit = @ledger.vessels.get(name) else return []
+  limits.reached_by(deposit)
 }
 
 // Whether the entry cleans or swaps this vessel, or raises or removes a limit that it has reached.
