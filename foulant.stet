@@ -12,7 +12,10 @@ import ./src/due
 import ./src/entry
 import ./src/filtration
 import ./src/ledger
+import ./src/pace
+import ./src/plan as planning
 import ./src/season
+import ./src/trends
 
 pub type Ledger = ledger.Ledger
 pub type Refusal = ledger.Refusal
@@ -43,10 +46,24 @@ pub type LogError = season.LogError
 pub type Problem = season.Problem
 pub type SyntaxError = entry.SyntaxError
 
+pub type Plan = planning.Plan
+pub type VesselPlan = planning.VesselPlan
+pub type Forecast = planning.Forecast
+pub type PlanDays = planning.PlanDays
+pub type RecentDates = pace.RecentDates
+
 // Replays a season's log, and stops at its first mistake.
 pub fn replay(log: [u8]) -> Season fails LogError {
   claim succeeds == season.replay(log) returns _
   claim if succeeds { identical(result, season.replay(log)) }
 
   season.replay(log)
+}
+
+// Replays a season's log, and says when each vessel will be due in the `days` after its last event.
+// A vessel's pace comes from the last `recent` dates on which it was fed. Returns none if no limit
+// is in force, or the log has no event.
+pub fn plan(log: [u8], days: PlanDays, recent: RecentDates = pace.default_recent) -> Plan?
+    fails LogError {
+  planning.plan(trends.replay_trends(log, recent), days)
 }

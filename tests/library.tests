@@ -1,5 +1,8 @@
 // These tests import the library by name, so they see only what another project would.
-import foulant { Cleaning, Day, Deposit, Feed, Flow, Kind, Ledger, Limits, LogError }
+import foulant {
+  Cleaning, Day, Deposit, Feed, Flow, Kind, Ledger, Limits, LogError, Plan, VesselPlan,
+}
+import time { Date }
 
 test "another project can drive a ledger, as README.md shows" {
   var ledger = Ledger()
@@ -26,4 +29,28 @@ test "another project can replay a log, and tell what its mistake is" {
     line_number: 3,
     problem: :refused(:duplicate_vessel("A")),
   }
+}
+
+fn january(day: Int) -> Date { Date.of(2027, 1, day) else panic("January has that day") }
+
+test "another project can get a plan as data" {
+  log = """
+    vessels Spare A B
+    limits scale=10000
+    2027-01-01 day scale=1 silt=0 biofilm=0 flows A=1 B=10
+    2027-01-02 day scale=1 silt=0 biofilm=0 flows A=3
+
+    """
+  vessels: List<VesselPlan> = [
+    VesselPlan { name: "B", forecast: :due_since(january(1), [:scale]), last_fed: january(1) },
+    VesselPlan { name: "A", forecast: :due_on(january(5), [:scale]), last_fed: january(2) },
+    VesselPlan { name: "Spare", forecast: :never_fed, last_fed: none },
+  ]
+  expect foulant.plan(log, 7) == Plan { as_of: january(2), end: january(9), vessels }
+
+  by_one_date = foulant.plan(log, 7, recent: 1) else panic("the log has a limit and an event")
+  expect by_one_date.vessels[1].forecast == :due_on(january(4), [:scale])
+
+  expect foulant.plan("vessels A", 7) is none
+  expect foulant.plan(log + "vessels A", 7) fails LogError { line_number: 5, .. }
 }

@@ -1,0 +1,65 @@
+// When each vessel will be due, if it runs every day at its recent pace.
+
+must not panic
+
+import time { Date }
+import ./due { Limits, Measure }
+import ./projection { first_crossing }
+import ./trends { Trends }
+
+// How many calendar days a plan looks ahead.
+pub type PlanDays = Int where 1 <= it <= 3650
+
+pub type Forecast =
+  | due_since(date: Date, reached: List<Measure>)  // With the limits that it has reached now.
+  | due_on(date: Date, reached: List<Measure>)  // With all the limits that it reaches on that day.
+  | not_due  // By the plan's end.
+  | never_fed
+
+pub data VesselPlan { name: Text, forecast: Forecast, last_fed: Date? }
+
+// `as_of` is the last event's date. The vessels are in the order of Forecast's cases, then by their
+// forecast's date, and then in the train's order.
+pub data Plan { as_of: Date, end: Date, vessels: List<VesselPlan> }
+
+const last_date = Date { year: 9999, month: 12, day: 31 }
+
+// Returns none if no limit is in force, or the log had no event.
+pub fn plan(trends: Trends, days: PlanDays) -> Plan? {
+  limits = try trends.season.limits
+  as_of = try trends.season.last_date
+  end = as_of.plus_days(days) else last_date
+
+  var vessels = List<VesselPlan>()
+  for name, _ in trends.season.ledger.vessels {
+    vessels.push(VesselPlan {
+      name,
+      forecast: forecast(trends, name, limits, as_of, end),
+      last_fed: trends.feedings.get(name)?.last_date(),
+    })
+  }
+
+  vessels.sort_by(vessel => vessel.forecast.rank())
+  Plan { as_of, end, vessels }
+}
+
+fn forecast(trends: Trends, name: Str, limits: Limits, as_of: Date, end: Date) -> Forecast {
+  deposit = trends.season.ledger.vessels[name]
+  if trends.due_since.get(name) is some(date) {
+    return :due_since(date, limits.reached_by(deposit))
+  }
+
+  pace = trends.feedings.get(name)?.pace() else return :never_fed
+  crossing = first_crossing(limits, deposit, pace) else return :not_due
+  if crossing.days > end.day_number() - as_of.day_number() { return :not_due }
+  :due_on(Date.from_day_number(as_of.day_number() + Int(crossing.days)), crossing.reached)
+}
+
+fn Forecast.rank(self) -> (Int, Int) {
+  match self {
+    :due_since(date, _) => (1, date.day_number())
+    :due_on(date, _) => (2, date.day_number())
+    :not_due => (3, 0)
+    :never_fed => (4, 0)
+  }
+}
