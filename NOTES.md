@@ -42,3 +42,4 @@ None.
 - A run of being due may pass from one limit to another, so the limits beside `due since` needn't have been reached on that date.
 - A `limits` line that makes a vessel due takes the date of the last event above it. One that leaves it under every limit ends its run, even if the next line puts the limit back.
 - A plan ends on 9999-12-31 at the latest.
+- An option that's given twice is refused.

@@ -169,3 +169,246 @@ test "a stretch of zero bytes in a comment can't hide a day" with scenarios {
     expect run_command("", input: log) == CommandResult { exit_code: 1, stderr }
   })
 }
+
+const example_plan = """
+  Plan to 2027-02-06, if each vessel runs every day:
+  A2  due since 2027-01-07: scale, combined
+  A1  due on 2027-01-08: scale
+  A3  due on 2027-01-09: scale, combined
+
+  """
+
+test "the example's plan follows its usual report" with scenarios {
+  with_tool(() => {
+    expected = CommandResult { stdout: "{example_report}\n{example_plan}" }
+    expect run_command("--plan 30 season.log") == expected
+    expect run_command("--plan 30", input: example.utf8_lossy()) == expected
+  })
+}
+
+fn expect_output(arguments: Str, log: Str, stdout: Str) {
+  with_tool(() => {
+    expect run_command(arguments, input: log) == CommandResult { stdout }
+  })
+}
+
+test "a plan counts a leap day, and doesn't round a pace" with scenarios {
+  log = """
+    vessels A B C D Long
+    limits scale=100 combined=200
+    2028-02-22 day scale=0.001 silt=0.001 biofilm=0 flows A=9 B=10 C=14 D=16 Long=10
+    2028-02-23 day scale=0.001 silt=0.001 biofilm=0 flows A=10 B=10 C=14 D=17 Long=10
+    2028-02-24 day scale=0.001 silt=0.001 biofilm=0 flows A=10 B=10 C=15 D=17 Long=10
+
+    """
+  stdout = """
+    Estimated deposits in mg, as of 2028-02-24
+
+    vessel       scale  silt  biofilm  combined
+    A               29    29        0        58
+    B               30    30        0        60
+    C               43    43        0        86
+    D               50    50        0       100
+    Long            30    30        0        60
+    whole train    182   182        0       364
+
+    No vessel is due for cleaning.
+
+    Plan to 2028-03-02, if each vessel runs every day:
+    D     due on 2028-02-27: scale, combined
+    C     due on 2028-02-28: scale, combined
+    B     due on 2028-03-02: scale, combined
+    Long  due on 2028-03-02: scale, combined
+    A     not due by 2028-03-02
+
+    """
+  expect_output("--plan 7", log, stdout)
+}
+
+test "--recent counts dates, and not lines" with scenarios {
+  log = """
+    vessels A B C
+    limits scale=50000
+    2027-03-01 day scale=0.04 silt=0 biofilm=0 flows A=500 B=500 C=100
+    2027-03-02 day scale=0.04 silt=0 biofilm=0 flows A=100 B=100 C=200
+    2027-03-05 day scale=0.04 silt=0 biofilm=0 flows A=50 B=50 C=0
+    2027-03-05 clean acid 50% scale A
+    2027-03-05 swap B
+    2027-03-05 day scale=0.04 silt=0 biofilm=0 flows A=100 B=100
+
+    """
+  stdout = """
+    Estimated deposits in mg, as of 2027-03-05
+
+    vessel       scale  silt  biofilm  combined
+    A            10500     0        0     10500
+    B             4000     0        0      4000
+    C            12000     0        0     12000
+    whole train  26500     0        0     26500
+
+    No vessel is due for cleaning.
+
+    Plan to 2027-05-04, if each vessel runs every day:
+    C  due on 2027-03-12: scale (last fed 2027-03-02)
+    A  due on 2027-03-13: scale
+    B  due on 2027-03-15: scale
+
+    """
+  expect_output("--plan 60 --recent 2", log, stdout)
+}
+
+test "a pace goes by 14 dates unless --recent is given" with scenarios {
+  log = """
+    vessels A
+    limits silt=100000
+    2027-01-01 day scale=0 silt=0.01 biofilm=0 flows A=2000
+    2027-01-02 day scale=0 silt=0.01 biofilm=0 flows A=800
+    2027-01-03 day scale=0 silt=0.01 biofilm=0 flows A=100
+    2027-01-04 day scale=0 silt=0.01 biofilm=0 flows A=100
+    2027-01-05 day scale=0 silt=0.01 biofilm=0 flows A=100
+    2027-01-06 day scale=0 silt=0.01 biofilm=0 flows A=100
+    2027-01-07 day scale=0 silt=0.01 biofilm=0 flows A=100
+    2027-01-08 day scale=0 silt=0.01 biofilm=0 flows A=100
+    2027-01-09 day scale=0 silt=0.01 biofilm=0 flows A=100
+    2027-01-10 day scale=0 silt=0.01 biofilm=0 flows A=100
+    2027-01-11 day scale=0 silt=0.01 biofilm=0 flows A=100
+    2027-01-12 day scale=0 silt=0.01 biofilm=0 flows A=100
+    2027-01-13 day scale=0 silt=0.01 biofilm=0 flows A=100
+    2027-01-14 day scale=0 silt=0.01 biofilm=0 flows A=100
+    2027-01-15 day scale=0 silt=0.01 biofilm=0 flows A=100
+
+    """
+  stdout = """
+    Estimated deposits in mg, as of 2027-01-15
+
+    vessel       scale   silt  biofilm  combined
+    A                0  41000        0     41000
+    whole train      0  41000        0     41000
+
+    No vessel is due for cleaning.
+
+    Plan to 2028-01-15, if each vessel runs every day:
+    A  due on 2027-02-24: silt
+
+    """
+  expect_output("--plan 365", log, stdout)
+}
+
+test "a vessel is due since its last break" with scenarios {
+  log = """
+    vessels A B C D
+    limits scale=8000
+    2027-01-04 day scale=0.04 silt=0.01 biofilm=0 flows A=100 B=300 C=400 D=10
+    2027-01-05 day scale=0.04 silt=0.01 biofilm=0 flows A=50 B=100 C=100 D=10
+    2027-01-06 clean alkaline 50% scale B C
+    2027-01-06 clean alkaline 10% scale B
+    2027-01-07 day scale=0.04 silt=0.01 biofilm=0 flows A=10 B=100 C=100 D=10
+    limits silt=1600
+    2027-01-09 day scale=0.04 silt=0.01 biofilm=0 flows A=10 B=10 C=10 D=10
+
+    """
+  stdout = """
+    Estimated deposits in mg, as of 2027-01-09
+
+    vessel       scale   silt  biofilm  combined
+    A             6800   1700        0      8500
+    B            11600   5100        0     16700
+    C            14400   6100        0     20500
+    D             1600    400        0      2000
+    whole train  34400  13300        0     47700
+
+    Due for cleaning, with the limits reached:
+    A  silt
+    B  scale, silt
+    C  scale, silt
+
+    Plan to 2027-01-19, if each vessel runs every day:
+    C  due since 2027-01-04: scale, silt
+    A  due since 2027-01-07: silt
+    B  due since 2027-01-07: scale, silt
+    D  not due by 2027-01-19
+
+    """
+  expect_output("--plan 10", log, stdout)
+}
+
+test "a plan says when a vessel was last fed, or that it never was" with scenarios {
+  log = """
+    vessels Spare A B
+    limits biofilm=9000
+    2027-12-20 day scale=0.04 silt=0.02 biofilm=0 flows A=100 Spare=0
+    2027-12-21 day scale=0.04 silt=0.02 biofilm=0.01 flows B=200
+    2027-12-30 clean biocide 50% biofilm B
+
+    """
+  stdout = """
+    Estimated deposits in mg, as of 2027-12-30
+
+    vessel       scale  silt  biofilm  combined
+    Spare            0     0        0         0
+    A             4000  2000        0      6000
+    B             8000  4000      500     12500
+    whole train  12000  6000      500     18500
+
+    No vessel is due for cleaning.
+
+    Plan to 2037-12-27, if each vessel runs every day:
+    B      due on 2028-01-04: biofilm (last fed 2027-12-21)
+    A      not due by 2037-12-27 (last fed 2027-12-20)
+    Spare  never fed, so no forecast
+
+    """
+  expect_output("--plan 3650", log, stdout)
+}
+
+test "a log with no limit has no plan" with scenarios {
+  log = """
+    vessels A
+    2027-01-04 day scale=0.04 silt=0.02 biofilm=0.01 flows A=100
+
+    """
+  stdout = """
+    Estimated deposits in mg, as of 2027-01-04
+
+    vessel       scale  silt  biofilm  combined
+    A             4000  2000     1000      7000
+    whole train   4000  2000     1000      7000
+
+    The log sets no limits, so it can't say which vessels are due.
+
+    A plan needs a limit and an event.
+
+    """
+  expect_output("--plan 30", log, stdout)
+}
+
+test "a wrong --plan or --recent is refused" with scenarios {
+  (arguments, message) = each(
+    ("--plan 0", "--plan must be 1 to 3650"),
+    ("--plan 3651", "--plan must be 1 to 3650"),
+    ("--plan 1.5", "--plan has to be an integer"),
+    ("--plan 30 --recent 0", "--recent must be 1 to 365"),
+    ("--plan 30 --recent 366", "--recent must be 1 to 365"),
+    ("--recent 14", "--recent needs --plan"),
+    ("--plan 0 --plan 30", "--plan was given twice"),
+  )
+  with_tool(() => {
+    expect run_command(arguments, input: "vessels A\nlimits scale=8000\n{one_day}")
+      == CommandResult { exit_code: 2, stderr: "foulant: {message} (see --help)\n" }
+  })
+}
+
+test "a log with a mistake prints no plan" with scenarios {
+  with_tool(() => {
+    expect run_command("--plan 30", input: "vessels A\nlimits silt=1\n2027-01-01 swap B\n")
+      == CommandResult { exit_code: 1, stderr: "foulant: line 3: there's no vessel called \"B\"\n" }
+  })
+}
+
+test "a vessel's name can't send control codes through the plan" with scenarios {
+  with_tool(() => {
+    log = "vessels A\u{1b}[2J B\nlimits silt=1\n2027-01-01 swap B"
+    expect run_command("--plan 1", input: log).stdout
+      .ends_with("A\u{fffd}[2J  never fed, so no forecast\nB      never fed, so no forecast\n")
+  })
+}

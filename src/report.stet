@@ -2,8 +2,9 @@
 
 import unicode
 import ./deposit { Deposit }
-import ./due { Limits }
+import ./due { Limits, Measure }
 import ./ledger { Ledger }
+import ./plan { Plan, VesselPlan }
 import ./season { Season }
 
 pub fn report(season: Season) -> Text {
@@ -64,9 +65,30 @@ fn due_rows(limits: Limits, ledger: Ledger) -> List<List<Text>> {
   claim result.size == due.size and every at, cells in result { cells.first() == due[at] }
 
   var rows = List<List<Text>>()
-  for name, reached in limits.due_vessels(ledger) {
-    rows.push([name, reached.map(measure => measure.name).join(", ")])
-  }
+  for name, reached in limits.due_vessels(ledger) { rows.push([name, limit_names(reached)]) }
 
   rows
+}
+
+fn limit_names(reached: [Measure]) -> Text { reached.map(measure => measure.name).join(", ") }
+
+pub fn plan_report(planned: Plan?) -> Text {
+  plan = planned else return "A plan needs a limit and an event.\n"
+  rows: List<List<Text>> = plan.vessels.map(vessel => [vessel.name, outlook(vessel, plan)])
+  "Plan to {plan.end}, if each vessel runs every day:\n{unicode.format_table(rows, [])}"
+}
+
+fn outlook(vessel: VesselPlan, plan: Plan) -> Text {
+  forecast = match vessel.forecast {
+    :due_since(date, reached) => "due since {date}: {limit_names(reached)}"
+    :due_on(date, reached) => "due on {date}: {limit_names(reached)}"
+    :not_due => "not due by {plan.end}"
+    :never_fed => "never fed, so no forecast"
+  }
+
+  if vessel.last_fed is some(date) and date < plan.as_of {
+    "{forecast} (last fed {date})"
+  } else {
+    forecast
+  }
 }
