@@ -1,7 +1,10 @@
 // Writes a generated season as a log, replays it, and compares the report with a plain model's.
 // The model follows README.md and NOTES.md, and calls nothing of the library's.
 import time { Date }
+import ./pace { RecentDates }
+import ./plan { PlanDays, plan }
 import ./season { replay }
+import ./trends { replay_trends }
 
 type Index = Int where 0 <= it <= 2  // Of a kind or a chemistry.
 type Vessel = Int where 0 <= it <= 3
@@ -105,6 +108,9 @@ fn mass_after(step: Step, vessel: Vessel, kind: Int, mass: Int) -> Int {
   }
 }
 
+// What one day line gave a vessel.
+data Share { vessel: Vessel, date: Date, liters: Liters, gain: List<Int> }
+
 // A log that has no mistakes, and what it should come to.
 data Model {
   log: Text = "",
@@ -112,6 +118,8 @@ data Model {
   masses: [[Int; 3]; 4] = [[0; 3]; 4],
   limits: [SmallLimit?; 4] = [none; 4],
   date: Date? = none,
+  shares: List<Share> = [],
+  due_since: [Date?; 4] = [none; 4],
 }
 
 fn Model.write(edit self, step: Step, date: Date) {
@@ -135,6 +143,25 @@ fn Model.write(edit self, step: Step, date: Date) {
       @masses[vessel][kind] = mass_after(step, vessel, kind, @masses[vessel][kind])
     }
   }
+
+  if step is :day(_, flows) {
+    for vessel, liters in Map.of_pairs(flows) {
+      gain = [0, 1, 2].map(kind => mass_after(step, vessel, kind, 0))
+      @shares.push(Share { vessel, date, liters, gain })
+    }
+  }
+
+  for vessel in @train {
+    is_due = not @limits_reached(@masses[vessel], 1).is_empty()
+    @due_since[vessel] = if is_due { @due_since[vessel] else @date } else { none }
+  }
+}
+
+// The names of the limits that these masses have reached, once they're divided by `divisor`.
+fn Model.limits_reached(self, kinds: [Int], divisor: Int) -> Text {
+  masses = [kinds[0], kinds[1], kinds[2], kinds.sum()]
+  reached = [0, 1, 2, 3].filter(i => @limits[i] is some(limit) and masses[i] >= limit * divisor)
+  reached.map(i => measure_names[i]).join(", ")
 }
 
 // Writes a step after adding the vessels that it needs, so that no generated step is wasted.
@@ -190,6 +217,100 @@ test "a season's report matches a plain model's after each step" (steps: List<(S
     model.advance(step, days_later)
     printed = report(replay(model.log))
     expect printed.lines().map(line => line.words().list().join(" ")) == model.report()
+  }
+}
+
+fn Model.fed_dates(self, vessel: Vessel) -> List<Date> {
+  var dates = List<Date>()
+  for share in @shares {
+    if share.vessel == vessel and share.liters > 0 { dates.push_unique(share.date) }
+  }
+
+  dates
+}
+
+// The number of the line's form, and its words. The days ahead are tried one at a time.
+fn Model.forecast(self, vessel: Vessel, days: PlanDays, recent: RecentDates) -> (Int, Text) {
+  held = @masses[vessel]
+  if @due_since[vessel] is some(date) { return (1, "due since {date}: {@limits_reached(held, 1)}") }
+
+  dates = @fed_dates(vessel).last_items(recent)
+  if dates.is_empty() { return (4, "never fed, so no forecast") }
+
+  shares = @shares.filter(share => share.vessel == vessel and dates.has(share.date))
+  gains = [0, 1, 2].map(kind => shares.sum(share => share.gain[kind]))
+  for day in 1..=days {
+    masses = [0, 1, 2].map(kind => held[kind] * dates.size + gains[kind] * day)
+    reached = @limits_reached(masses, dates.size)
+    if not reached.is_empty() { return (2, "due on {@date_in(day)}: {reached}") }
+  }
+
+  (3, "not due by {@date_in(days)}")
+}
+
+// The plan, with one space between words.
+fn Model.plan(self, days: PlanDays, recent: RecentDates) -> List<Text> {
+  if @date is none or @limits.all(limit => limit is none) {
+    return ["A plan needs a limit and an event."]
+  }
+
+  var lines = List<(Int, Text, Int, Text)>()
+  for position, vessel in @train {
+    (form, forecast) = @forecast(vessel, days, recent)
+    var line = "{vessel_names[vessel]} {forecast}"
+    if @fed_dates(vessel).last() is some(date) and date != @date { line += " (last fed {date})" }
+
+    // Lines of one form have the same words before their first date, and dates sort as text.
+    lines.push((form, forecast.cut(':').0, position, line))
+  }
+
+  var rows: List<Text> = ["Plan to {@date_in(days)}, if each vessel runs every day:"]
+  for (_, _, _, line) in lines.sorted() { rows.push(line) }
+  rows
+}
+
+type FewDays = Int where 1 <= it <= 60
+type FewDates = Int where 1 <= it <= 4
+
+test "a season's plan matches a plain model's after each step" (
+  steps: List<(Step, DaysLater)>,
+  days: FewDays,
+  recent: FewDates,
+) {
+  var model = Model {}
+  for (step, days_later) in steps {
+    model.advance(step, days_later)
+    trends = replay_trends(model.log, recent)
+    printed = plan_report(plan(trends, days))
+    expect printed.lines().map(line => line.words().list().join(" ")) == model.plan(days, recent)
+    expect report(trends.season) == report(replay(model.log))
+  }
+}
+
+// The date since which or on which each vessel is due, for those that have one.
+fn due_dates(log: Str, recent: RecentDates) -> Map<Text, Date> {
+  var dates = Map<Text, Date>()
+  planned = plan(replay_trends(log, recent), 3650) else return dates
+  for vessel in planned.vessels {
+    if vessel.forecast is :due_since(date, _) | :due_on(date, _) { dates[vessel.name] = date }
+  }
+
+  dates
+}
+
+test "logging a cleaning or a swap never brings a due date forward" (
+  steps: List<(Step, DaysLater)>,
+  recent: FewDates,
+) {
+  var model = Model {}
+  for (step, days_later) in steps {
+    before = due_dates(model.log, recent)
+    model.advance(step, days_later)
+    if step is not :clean(_, _, _, _) | :swap(_) { continue }
+
+    for name, date in due_dates(model.log, recent) {
+      expect before.get(name) is some(was) and was <= date
+    }
   }
 }
 
@@ -308,4 +429,16 @@ test "a stretch of zero bytes is refused at the line where it starts" (
   }
 
   panic("the log was accepted")
+}
+
+test "a plan accepts and refuses the same damaged logs as a replay" (
+  steps: List<(Step, DaysLater)>,
+  position: u16,
+  byte: u8,
+) {
+  var log = copy "{log_of(steps)}\n".bytes
+  log[Int(position) % log.size] = byte
+  plain = report(replay(log)) catch e { "{e}" }
+  planned = report(replay_trends(log, 14).season) catch e { "{e}" }
+  expect planned == plain
 }
