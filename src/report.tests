@@ -272,11 +272,7 @@ fn Model.plan(self, days: PlanDays, recent: RecentDates) -> List<Text> {
 type FewDays = Int where 1 <= it <= 60
 type FewDates = Int where 1 <= it <= 4
 
-test "a season's plan matches a plain model's after each step" (
-  steps: List<(Step, DaysLater)>,
-  days: FewDays,
-  recent: FewDates,
-) {
+fn expect_plans_match(steps: [(Step, DaysLater)], days: PlanDays, recent: RecentDates) {
   var model = Model {}
   for (step, days_later) in steps {
     model.advance(step, days_later)
@@ -285,6 +281,32 @@ test "a season's plan matches a plain model's after each step" (
     expect printed.lines().map(line => line.words().list().join(" ")) == model.plan(days, recent)
     expect report(trends.season) == report(replay(model.log))
   }
+}
+
+test "a season's plan matches a plain model's after each step" (
+  steps: List<(Step, DaysLater)>,
+  days: FewDays,
+  recent: FewDates,
+) {
+  expect_plans_match(steps, days, recent)
+}
+
+type Digit = Int where 0 <= it <= 9
+
+// Most generated seasons are far from their limits, and seldom feed a vessel twice on a date. In
+// this one, each step comes with a day that leaves a few milligrams, on the same date or the next.
+test "a busy season's plan matches the model's too" (
+  rounds: List<([Digit; 4], Bool, Step?)>,
+  recent: FewDates,
+) {
+  var steps: List<(Step, DaysLater)> = [(:limits([:set(30), :set(20), :unnamed, :set(55)]), 0)]
+  for (liters, is_next_date, other) in rounds {
+    flows: List<(Vessel, Liters)> = [(0, liters[0]), (1, liters[1]), (2, liters[2]), (3, liters[3])]
+    steps.push((:day([1_000_000, 650_000, 200_000], flows), if is_next_date { 1 } else { 0 }))
+    if other is some(step) { steps.push((step, 0)) }
+  }
+
+  expect_plans_match(steps, 10, recent)
 }
 
 // The date since which or on which each vessel is due, for those that have one.

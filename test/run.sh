@@ -28,6 +28,35 @@ awk 'BEGIN {
 }' > expected
 tr -s ' ' < out | diff expected -
 
+# The longest plan, from the most dates. Vessel Vi gains 10 * i mg on each of 3,360 dates, in two
+# lines, and all but V300 are then swapped. The first date's higher gain is too old to count.
+awk 'BEGIN {
+  for (i = 1; i <= 300; i++) { names = names " V" i; flows = flows " V" i "=" i }
+  print "vessels" names
+  print "limits scale=365000"
+  print "2017-12-31 day scale=2 silt=0 biofilm=0 flows" flows
+  for (year = 2018; year <= 2027; year++) for (month = 1; month <= 12; month++)
+    for (day = 1; day <= 28; day++) for (half = 0; half < 2; half++)
+      printf "%d-%02d-%02d day scale=0.005 silt=0 biofilm=0 flows%s\n", year, month, day, flows
+  for (i = 1; i < 300; i++) print "2027-12-31 swap V" i
+}' > long.log
+
+"$PROGRAM" --plan 3650 --recent 365 long.log > out
+"$PROGRAM" long.log > report
+head -n "$(wc -l < report)" out | diff report -
+
+# Each line is a count of days from 2027-12-31 and a vessel. V10 is due on the plan's last day.
+awk 'BEGIN { for (i = 10; i < 300; i++) print int((36500 + i - 1) / i), i }' | sort -k1,1n -k2,2n > days
+{
+  echo 'Plan to 2037-12-28, if each vessel runs every day:'
+  echo 'V300 due since 2017-12-31: scale (last fed 2027-12-28)'
+  while read -r days i; do
+    echo "V$i due on $(date -u -d "2027-12-31 + $days days" +%F): scale (last fed 2027-12-28)"
+  done < days
+  for i in 1 2 3 4 5 6 7 8 9; do echo "V$i not due by 2037-12-28 (last fed 2027-12-28)"; done
+} > expected
+sed -n '/^Plan to/,$p' out | tr -s ' ' | diff expected -
+
 if [ -w /dev/full ]; then
   code=0
   echo 'vessels A' | "$PROGRAM" > /dev/full 2> err || code=$?
