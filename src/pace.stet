@@ -3,19 +3,37 @@
 must not panic
 
 import time { Date }
-import ./deposit { Deposit }
+import ./deposit { Deposit, Kind }
+import ./plan_rules { Share, fed_dates, gain_on, recent_dates, recent_gain }
 
 // How many of the dates on which a vessel was fed go into its pace.
 pub type RecentDates = Int where 1 <= it <= 365
 
 pub const default_recent: RecentDates = 14
 
-// Milligrams that a vessel gained. With swaps in between, that can be more than a Deposit holds.
-pub data Gain { scale: i128 = 0, silt: i128 = 0, biofilm: i128 = 0 }
+// No list is longer than this, so no log has more lines.
+pub const most_lines = 1 << 48
+
+// With swaps in between, a vessel can gain more than a Deposit holds. The bound is never reached,
+// since a line adds under 2^63 mg, and a pace has under 2^9 dates of at most 2^48 lines each.
+pub type Gained = i128 where 0 <= it <= 1 << 120
+
+pub data Gain { scale: Gained = 0, silt: Gained = 0, biofilm: Gained = 0 }
+
+pub spec fn Gain.mass(self, kind: Kind) -> Int {
+  match kind {
+    :scale => @scale
+    :silt => @silt
+    :biofilm => @biofilm
+  }
+}
 
 pub fn Gain.combined(self) -> i128 { @scale + @silt + @biofilm }
 
 fn Gain.plus(self, other: Gain) -> Gain {
+  proved require max(@scale + other.scale, max(@silt + other.silt, @biofilm + other.biofilm))
+    <= 1 << 120
+
   Gain { scale: @scale + other.scale, silt: @silt + other.silt, biofilm: @biofilm + other.biofilm }
 }
 
@@ -24,13 +42,80 @@ pub data Pace { gain: Gain, dates: RecentDates }
 
 data Feeding { date: Date, gain: Gain }
 
-// The last `recent` dates on which a vessel was fed, oldest first.
-pub type Feedings { recent: RecentDates, dates: Deque<Feeding> }
+// The last `recent` dates on which a vessel was fed, oldest first. `shares` is all that was added.
+pub type Feedings {
+  pub readonly recent: RecentDates,
+  dates: Deque<Feeding>,
+  pub readonly shares: ProofOnly<List<Share>> = proof_only([]),
+}
+  claim @shares.size <= most_lines
+  claim are_in_order(@shares)
+  claim summarizes(@dates.items(), @shares, @recent)
 
-pub fn Feedings.new(recent: RecentDates) -> Feedings { Feedings { recent, dates: Deque() } }
+spec fn are_in_order(shares: [Share]) -> Bool {
+  last = shares.last() else return true
+  earlier = shares[..shares.size - 1]
+  are_in_order(earlier)
+    and (every share in earlier { share.date <= last.date })
+    and every kind: Kind { 0 <= last.mass(kind) <= Int.max_value() }
+}
+
+spec fn summarizes(feedings: [Feeding], shares: [Share], recent: Int) -> Bool {
+  dates = recent_dates(shares, recent)
+  feedings.size == dates.size and every at, feeding in feedings {
+    feeding.date == dates[at] and every kind: Kind {
+      feeding.gain.mass(kind) == gain_on(shares, feeding.date, kind)
+    }
+  }
+}
+
+// No date's gain is more than all the lines could add, and a date with no line has none.
+proof fn gain_is_bounded(shares: [Share], date: Date) {
+  require are_in_order(shares)
+  decreases shares.size
+  claim every kind: Kind {
+    0 <= gain_on(shares, date, kind) <= shares.size * Int.max_value()
+  }
+
+  claim if not fed_dates(shares).has(date) {
+    every kind: Kind { gain_on(shares, date, kind) == 0 }
+  }
+
+  if shares.size > 0 { gain_is_bounded(shares[..shares.size - 1], date) }
+}
+
+// The dates rise, up to that of the last line.
+proof fn dates_rise(shares: [Share]) {
+  require are_in_order(shares)
+  decreases shares.size
+
+  spec dates = fed_dates(shares)
+  claim if shares.last() is some(last) {
+    dates.last() == last.date and every at in 0..dates.size - 1 { dates[at] < last.date }
+  }
+
+  if shares.size > 0 { dates_rise(shares[..shares.size - 1]) }
+}
+
+pub fn Feedings.new(recent: RecentDates) -> Feedings {
+  claim result.recent == recent and result.shares.is_empty()
+
+  Feedings { recent, dates: Deque() }
+}
 
 // Adds the vessel's share of a `day` line that fed it.
 pub fn Feedings.add(edit self, date: Date, share: Deposit) {
+  proved require @shares.size < most_lines and every earlier in @shares { earlier.date <= date }
+  claim @recent == old @recent
+  claim @shares
+    == old @shares + [Share { date, scale: share.scale, silt: share.silt, biofilm: share.biofilm }]
+
+  proof dates_rise(@shares)
+  proof gain_is_bounded(@shares, date)
+  @shares = proof_only(
+    @shares + [Share { date, scale: share.scale, silt: share.silt, biofilm: share.biofilm }]
+  )
+
   gain = Gain { scale: share.scale, silt: share.silt, biofilm: share.biofilm }
   if edit @dates.last() is some(last) and last.date == date {
     last.gain = last.gain.plus(gain)
@@ -41,13 +126,34 @@ pub fn Feedings.add(edit self, date: Date, share: Deposit) {
   @dates.push_back(Feeding { date, gain })
 }
 
-pub fn Feedings.last_date(self) -> Date? { @dates.last()?.date }
+pub fn Feedings.last_date(self) -> Date? {
+  claim result == @shares.last()?.date
+
+  proof dates_rise(@shares)
+  @dates.last()?.date
+}
 
 // Returns none for a vessel that was never fed.
 pub fn Feedings.pace(self) -> Pace? {
+  claim (result is none) == @shares.is_empty()
+  claim if result is some(pace) {
+    pace.dates == recent_dates(@shares, @recent).size
+      and every kind: Kind { pace.gain.mass(kind) == recent_gain(@shares, @recent, kind) }
+  }
+
   if @dates.is_empty() { return none }
 
   var gain = Gain {}
-  for feeding in @dates { gain = gain.plus(feeding.gain) }
+  for at, feeding in @dates {
+    invariant every kind: Kind {
+      gain.mass(kind)
+          == recent_dates(@shares, @recent)[..at].sum(date => gain_on(@shares, date, kind))
+        and gain.mass(kind) <= at * (1 << 111)
+    }
+
+    proof gain_is_bounded(@shares, feeding.date)
+    gain = gain.plus(feeding.gain)
+  }
+
   Pace { gain, dates: @dates.size }
 }

@@ -4,7 +4,10 @@ must not panic
 
 import time { Date }
 import ./due { Limits, Measure }
-import ./projection { first_crossing }
+import ./entry { Entry }
+import ./history { date_after, limit_after, train_after }
+import ./plan_rules { due_since_after, has_reached, shares_after, will_reach }
+import ./projection { first_crossing, reaches }
 import ./trends { Trends }
 
 // How many calendar days a plan looks ahead.
@@ -24,8 +27,76 @@ pub data Plan { as_of: Date, end: Date, vessels: List<VesselPlan> }
 
 const last_date = Date { year: 9999, month: 12, day: 31 }
 
+// Whether this is the right forecast for a vessel, in a plan from `as_of` to `end`.
+pub spec fn is_right(
+  forecast: Forecast,
+  entries: [Entry],
+  name: Text,
+  recent: Int,
+  as_of: Date,
+  end: Date,
+) -> Bool {
+  is_fed = not shares_after(entries, name).is_empty()
+  since = due_since_after(entries, name)
+  match forecast {
+    :due_since(date, reached) => since == date
+      and every measure: Measure { reached.has(measure) == has_reached(entries, name, measure) }
+    :due_on(date, reached) => {
+      days = date.day_number() - as_of.day_number()
+      since is none
+        and is_fed
+        and as_of < date <= end
+        and not reached.is_empty()
+        and is_clear_for(days - 1, entries, name, recent)
+        and every measure: Measure {
+          reached.has(measure) == will_reach(entries, name, recent, measure, days)
+        }
+    }
+    :not_due => since is none
+      and is_fed
+      and is_clear_for(end.day_number() - as_of.day_number(), entries, name, recent)
+    :never_fed => since is none and not is_fed
+  }
+}
+
+// Whether a vessel reaches no limit on any of the next `days`.
+spec fn is_clear_for(days: Int, entries: [Entry], name: Text, recent: Int) -> Bool {
+  every measure: Measure {
+    every day in 0..=days { not will_reach(entries, name, recent, measure, day) }
+  }
+}
+
 // Returns none if no limit is in force, or the log had no event.
 pub fn plan(trends: Trends, days: PlanDays) -> Plan? {
+  spec entries = trends.entries
+
+  claim (result is none)
+    == (date_after(entries) is none
+      or every measure: Measure { limit_after(entries, measure) is none })
+  claim if result is some(made) {
+    made.as_of == date_after(entries)
+      and made.end.day_number() == min(made.as_of.day_number() + days, last_date.day_number())
+  }
+
+  // Each vessel has one line, which is right.
+  claim if result is some(made) {
+    is_permutation(made.vessels.map(vessel => vessel.name), train_after(entries))
+  }
+
+  claim if result is some(made) {
+    every vessel in made.vessels {
+      is_right(vessel.forecast, entries, vessel.name, trends.recent, made.as_of, made.end)
+        and vessel.last_fed == shares_after(entries, vessel.name).last()?.date
+    }
+  }
+
+  // It agrees with the report on who is due now.
+  claim if result is some(made) {
+    every vessel in made.vessels {
+      (vessel.forecast is :due_since(_, _)) == trends.season.is_due(vessel.name)
+    }
+  }
+
   limits = try trends.season.limits
   as_of = try trends.season.last_date
   end = as_of.plus_days(days) else last_date
@@ -44,12 +115,23 @@ pub fn plan(trends: Trends, days: PlanDays) -> Plan? {
 }
 
 fn forecast(trends: Trends, name: Str, limits: Limits, as_of: Date, end: Date) -> Forecast {
+  proved require trends.season.ledger.vessels.has(name)
+  proved require trends.season.limits == limits and trends.season.last_date == as_of
+  claim is_right(result, trends.entries, name, trends.recent, as_of, end)
+
   deposit = trends.season.ledger.vessels[name]
   if trends.due_since.get(name) is some(date) {
     return :due_since(date, limits.reached_by(deposit))
   }
 
   pace = trends.feedings.get(name)?.pace() else return :never_fed
+  prove every measure: Measure {
+    every days: Int {
+      reaches(measure, limits, deposit, pace, days)
+        == will_reach(trends.entries, name, trends.recent, measure, days)
+    }
+  }
+
   crossing = first_crossing(limits, deposit, pace) else return :not_due
   if crossing.days > end.day_number() - as_of.day_number() { return :not_due }
   :due_on(Date.from_day_number(as_of.day_number() + Int(crossing.days)), crossing.reached)

@@ -70,14 +70,14 @@ proof fn zero_is_on_a_line(text: [u8]) {
 }
 
 // The entries on these lines, in order.
-spec fn entries_on(lines: [[u8]]) -> [Entry] {
+internal spec fn entries_on(lines: [[u8]]) -> [Entry] {
   last = lines.last() else return []
   earlier = entries_on(lines[..lines.size - 1])
   if read_line(last) returns some(entry) { earlier + [entry] } else { earlier }
 }
 
 // Whether the line at this index can be read, and its entry may follow those above it.
-spec fn is_valid(lines: [[u8]], at: Int) -> Bool {
+internal spec fn is_valid(lines: [[u8]], at: Int) -> Bool {
   0 <= at < lines.size
     and read_line(lines[at]) returns parsed
     and if parsed is some(entry) { may_follow(entries_on(lines[..at]), entry) } else { true }
@@ -88,7 +88,7 @@ spec fn Season.limit_on(self, measure: Measure) -> Limit? {
 }
 
 // Whether this is the season that the entries should come to.
-spec fn Season.results_from(self, entries: [Entry]) -> Bool {
+internal spec fn Season.results_from(self, entries: [Entry]) -> Bool {
   @ledger.vessels.keys() == train_after(entries)
     and (every measure: Measure { @limit_on(measure) == limit_after(entries, measure) })
     and (@limits is none) == (every measure: Measure { limit_after(entries, measure) is none })
@@ -99,7 +99,7 @@ spec fn Season.results_from(self, entries: [Entry]) -> Bool {
 }
 
 // The train's recorded total is what the entries leave in its vessels.
-proof fn total_is_known(season: Season, entries: [Entry]) {
+internal proof fn total_is_known(season: Season, entries: [Entry]) {
   require season.results_from(entries)
 
   claim every kind: Kind {

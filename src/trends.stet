@@ -5,36 +5,132 @@
 must not panic
 
 import time { Date }
+import ./deposit { Kind }
 import ./entry { Entry }
 import ./filtration { Day }
 import ./ledger { Ledger }
-import ./pace { Feedings, RecentDates }
-import ./season { LogError, Season, lines_of }
+import ./pace { Feedings, RecentDates, most_lines }
+import ./plan_rules { Share, due_since_after, is_due_after, shares_after, shares_in }
+import ./season { LogError, Season, entries_on, is_valid, lines_of, total_is_known }
 
 // Each vessel that's due, with the date since which it has been due without a break.
 pub type DueSince = Map<Text, Date>
 
-// `feedings` leaves out the vessels that were never fed.
-pub data Trends { season: Season, due_since: DueSince, feedings: Map<Text, Feedings> }
+// What `entries` come to. `feedings` leaves out the vessels that were never fed.
+pub type Trends {
+  pub readonly season: Season,
+  pub readonly due_since: DueSince,
+  pub readonly feedings: Map<Text, Feedings>,
+  pub readonly recent: ProofOnly<RecentDates>,
+  pub readonly entries: ProofOnly<List<Entry>>,
+}
+  claim @season.results_from(@entries)
+  claim are_runs_of(@due_since, @season, @entries)
+  claim are_feedings_of(@feedings, @entries, @recent)
+
+spec fn are_runs_of(due_since: DueSince, season: Season, entries: [Entry]) -> Bool {
+  every name: Text {
+    due_since.get(name) == due_since_after(entries, name)
+      and due_since.has(name) == season.is_due(name)
+      and if due_since.get(name) is some(date) { season.last_date is some(last) and date <= last }
+  }
+}
+
+spec fn shares_of(feedings: Map<Text, Feedings>, name: Text) -> [Share] {
+  if feedings.get(name) is some(fed) { fed.shares } else { [] }
+}
+
+spec fn are_feedings_of(feedings: Map<Text, Feedings>, entries: [Entry], recent: Int) -> Bool {
+  (every name: Text { shares_of(feedings, name) == shares_after(entries, name) })
+    and every _, fed in feedings { fed.recent == recent }
+}
+
+// A season calls a vessel due exactly when its entries do.
+proof fn due_is_known(season: Season, entries: [Entry]) {
+  require season.results_from(entries)
+
+  claim every name: Text { season.is_due(name) == is_due_after(entries, name) }
+}
 
 pub fn replay_trends(log: [u8], recent: RecentDates) -> Trends {
+  spec lines = lines_of(log)
+
+  claim if succeeds {
+    identical(result.entries, entries_on(lines)) and result.recent == recent
+  }
+
+  // A log is refused just where `replay` refuses it.
+  claim if succeeds {
+    every at in 0..lines.size { is_valid(lines, at) }
+  }
+
+  claim if fails LogError { line_number, .. } {
+    1 <= line_number <= lines.size
+      and not is_valid(lines, line_number - 1)
+      and every at in 0..line_number - 1 { is_valid(lines, at) }
+  }
+
   var season = Season { ledger: Ledger() }
   var due_since = DueSince(), feedings = Map<Text, Feedings>()
+  var entries: ProofOnly<List<Entry>> = proof_only([])
   for index, line in lines_of(log) {
+    invariant identical(entries, entries_on(lines[..index]))
+    invariant season.results_from(entries)
+    invariant every at in 0..index { is_valid(lines, at) }
+    invariant are_runs_of(due_since, season, entries)
+    invariant are_feedings_of(feedings, entries, recent)
+    invariant entries.size <= index
+    invariant season.last_date is not none or every name: Text {
+      every kind: Kind { season.ledger.held(name, kind) == 0 }
+    }
+
+    invariant every name: Text {
+      every share in shares_of(feedings, name) {
+        season.last_date is some(last) and share.date <= last
+      }
+    }
+
+    proof total_is_known(season, entries)
     applied = season.apply_line(line) catch problem {
       fail LogError { line_number: index + 1, problem }
     }
 
     entry = applied else continue
+    entries = proof_only(entries + [entry])
+    proof due_is_known(season, entries)
     update_runs(edit due_since, season, entry)
     if entry is :event(date, :day(day)) { add_day(edit feedings, date, day, recent) }
   }
 
-  Trends { season, due_since, feedings }
+  Trends { season, due_since, feedings, recent: proof_only(recent), entries }
+}
+
+// Whether the entry could change whether this vessel is due.
+spec fn may_affect(entry: Entry, season: Season, name: Text) -> Bool {
+  match entry {
+    :vessels(_) => false
+    :limits(_) => season.ledger.vessels.has(name)
+    :event(_, :day(day)) => day.flows.has(name)
+    :event(_, :clean(cleaning)) => cleaning.vessels.has(name)
+    :event(_, :swap(swapped)) => name == swapped
+  }
+}
+
+spec fn run_after(run: Date?, season: Season, name: Text) -> Date? {
+  if season.is_due(name) { run else season.last_date } else { none }
 }
 
 // `season` has just had `entry` applied. An event can only affect the vessels that it names.
 fn update_runs(edit due_since: DueSince, season: Season, entry: Entry) {
+  claim every name: Text {
+    due_since.get(name)
+      == if season.last_date is not none and may_affect(entry, season, name) {
+        run_after((old due_since).get(name), season, name)
+      } else {
+        (old due_since).get(name)
+      }
+  }
+
   // Until the first event, every vessel is clean.
   date = season.last_date else return
   match entry {
@@ -62,8 +158,28 @@ fn update_run(edit due_since: DueSince, season: Season, name: Str, date: Date) {
 
 // The ledger has accepted `day`, so it can be split.
 fn add_day(edit feedings: Map<Text, Feedings>, date: Date, day: Day, recent: RecentDates) {
+  proved require day.can_be_counted()
+  proved require every _, fed in feedings { fed.recent == recent }
+  proved require every name: Text {
+    shares_of(feedings, name).size < most_lines
+      and every share in shares_of(feedings, name) { share.date <= date }
+  }
+
+  claim every _, fed in feedings { fed.recent == recent }
+  claim every name: Text {
+    shares_of(feedings, name)
+      == shares_of(old feedings, name) + shares_in(:event(date, :day(day)), name)
+  }
+
   split = day.split() else never
   for name, flow in day.flows {
+    invariant every _, fed in feedings { fed.recent == recent }
+    invariant every each: Text {
+      shares_of(feedings, each)
+        == shares_of(old feedings, each)
+          + if _rest.has(each) { [] } else { shares_in(:event(date, :day(day)), each) }
+    }
+
     if flow > 0 {
       feedings.get_or_insert(name, Feedings(recent)).add(date, split.shares[name])
     }
