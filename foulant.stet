@@ -65,5 +65,10 @@ pub fn replay(log: [u8]) -> Season fails LogError {
 // is in force, or the log has no event.
 pub fn plan(log: [u8], days: PlanDays, recent: RecentDates = pace.default_recent) -> Plan?
     fails LogError {
+  claim succeeds == trends.replay_trends(log, recent) returns _
+  claim if succeeds {
+    identical(result, planning.plan(trends.replay_trends(log, recent), days))
+  }
+
   planning.plan(trends.replay_trends(log, recent), days)
 }

@@ -108,6 +108,30 @@ internal proof fn total_is_known(season: Season, entries: [Entry]) {
   }
 }
 
+// The entries leave nothing about a season open.
+internal proof fn entries_settle_season(one: Season, other: Season, entries: [Entry]) {
+  require one.results_from(entries), other.results_from(entries)
+
+  claim one == other
+
+  total_is_known(one, entries)
+  total_is_known(other, entries)
+  prove one.limit_on(:scale) == other.limit_on(:scale)
+    and one.limit_on(:silt) == other.limit_on(:silt)
+    and one.limit_on(:biofilm) == other.limit_on(:biofilm)
+    and one.limit_on(:combined) == other.limit_on(:combined)
+  prove one.ledger.total.covers(other.ledger.total) and other.ledger.total.covers(one.ledger.total)
+  prove every name: Text {
+    one.ledger.held(name, :scale) == other.ledger.held(name, :scale)
+      and one.ledger.held(name, :silt) == other.ledger.held(name, :silt)
+      and one.ledger.held(name, :biofilm) == other.ledger.held(name, :biofilm)
+  }
+
+  prove every name: Text {
+    one.ledger.vessels.get(name) == other.ledger.vessels.get(name)
+  }
+}
+
 // Stops at the first mistake, since every estimate after a skipped event would be wrong.
 pub fn replay(log: [u8]) -> Season {
   spec lines = lines_of(log)

@@ -11,7 +11,9 @@ import ./filtration { Day }
 import ./ledger { Ledger }
 import ./pace { Feedings, RecentDates, most_lines }
 import ./plan_rules { Share, due_since_after, is_due_after, shares_after, shares_in }
-import ./season { LogError, Season, entries_on, is_valid, lines_of, total_is_known }
+import ./season {
+  LogError, Season, entries_on, entries_settle_season, is_valid, lines_of, replay, total_is_known,
+}
 
 // Each vessel that's due, with the date since which it has been due without a break.
 pub type DueSince = Map<Text, Date>
@@ -50,6 +52,17 @@ proof fn due_is_known(season: Season, entries: [Entry]) {
   require season.results_from(entries)
 
   claim every name: Text { season.is_due(name) == is_due_after(entries, name) }
+}
+
+// A vessel that's due has a run, which began no later than the last event.
+pub proof fn run_is_known(trends: Trends, name: Text) {
+  spec since = due_since_after(trends.entries, name)
+
+  claim is_due_after(trends.entries, name) == (since is not none)
+  claim if since is some(date) { trends.season.last_date is some(last) and date <= last }
+
+  due_is_known(trends.season, trends.entries)
+  prove trends.due_since.get(name) == since
 }
 
 pub fn replay_trends(log: [u8], recent: RecentDates) -> Trends {
@@ -103,6 +116,23 @@ pub fn replay_trends(log: [u8], recent: RecentDates) -> Trends {
   }
 
   Trends { season, due_since, feedings, recent: proof_only(recent), entries }
+}
+
+// Asking for a plan changes neither which logs are accepted, nor what the report is made from.
+pub proof fn trends_change_nothing(log: [u8], recent: RecentDates) {
+  claim if replay(log) returns _ { not (replay_trends(log, recent) fails _) }
+  claim if replay_trends(log, recent) returns _ { not (replay(log) fails _) }
+  claim if replay_trends(log, recent) fails planned and replay(log) fails plain {
+    planned.line_number == plain.line_number
+  }
+
+  claim if replay_trends(log, recent) returns trends and replay(log) returns season {
+    trends.season == season and trends.season.ledger.vessels.keys() == season.ledger.vessels.keys()
+  }
+
+  if replay_trends(log, recent) returns trends and replay(log) returns season {
+    entries_settle_season(trends.season, season, trends.entries)
+  }
 }
 
 // Whether the entry could change whether this vessel is due.
