@@ -176,7 +176,6 @@ pub proof fn relief_never_hastens(before: Trends, relief: Entry, after: Trends, 
   }
 
   if plan(before, days) is some(old_plan) and plan(after, days) is some(new_plan) {
-    prove old_plan.as_of <= new_plan.as_of
     prove every was in old_plan.vessels {
       every now in new_plan.vessels {
         if was.name == now.name { is_no_sooner(now.forecast, was.forecast) }
@@ -188,7 +187,6 @@ pub proof fn relief_never_hastens(before: Trends, relief: Entry, after: Trends, 
         spec wait = date.day_number() - new_plan.as_of.day_number()
         prove will_reach(after.entries, was.name, after.recent, reached[0], wait)
         prove will_reach(before.entries, was.name, before.recent, reached[0], wait)
-        prove 1 <= wait <= old_plan.end.day_number() - old_plan.as_of.day_number()
       }
     }
   }
@@ -212,7 +210,6 @@ proof fn relief_only_helps(before: Trends, relief: Entry, after: Trends, name: T
   }
 
   prove identical(after.entries[..after.entries.size - 1], before.entries)
-  prove shares_after(after.entries, name) == shares_after(before.entries, name)
   prove every kind: Kind {
     mass_after(after.entries, name, kind) <= mass_after(before.entries, name, kind)
   }
@@ -220,8 +217,6 @@ proof fn relief_only_helps(before: Trends, relief: Entry, after: Trends, name: T
   prove every measure: Measure {
     if has_reached(after.entries, name, measure) { has_reached(before.entries, name, measure) }
   }
-
-  prove if is_due_after(after.entries, name) { is_due_after(before.entries, name) }
 
   run_is_known(before, name)
 }

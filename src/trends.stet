@@ -60,9 +60,6 @@ pub proof fn run_is_known(trends: Trends, name: Text) {
 
   claim is_due_after(trends.entries, name) == (since is not none)
   claim if since is some(date) { trends.season.last_date is some(last) and date <= last }
-
-  due_is_known(trends.season, trends.entries)
-  prove trends.due_since.get(name) == since
 }
 
 pub fn replay_trends(log: [u8], recent: RecentDates) -> Trends {
