@@ -1,6 +1,6 @@
 # Foulant Deposit Ledger
 
-A library that estimates how many milligrams of scale, silt and biofilm have built up in each pressure vessel of a reverse-osmosis train, and a command that replays a season's log and says which vessels are due for cleaning. NOTES.md has the choices behind the estimates.
+A library that estimates how many milligrams of scale, silt and biofilm have built up in each pressure vessel of a reverse-osmosis train, and a command that replays a season's log and says which vessels are due for cleaning, and when the others will be. NOTES.md has the choices behind the estimates.
 
 ## The command
 
@@ -18,7 +18,31 @@ Build it with `stet release -o out/foulant`. It reads the log that you name, or 
     Due for cleaning, with the limits reached:
     A2  scale, combined
 
-A mistake in the log stops it with the line's number, no estimates and exit code 1. It exits with 2 if the log can't be read, and 3 if the output is lost.
+A mistake in the log stops it with the line's number, no estimates and exit code 1. It exits with 2 if an option is wrong or the log can't be read, and 3 if the output is lost.
+
+## The plan
+
+`--plan DAYS`, from 1 to 3650, adds a plan for that many days after the report's date. It needs a limit and an event.
+
+    $ out/foulant --plan 30 examples/season.log
+    ...
+    Plan to 2027-02-06, if each vessel runs every day:
+    A2  due since 2027-01-07: scale, combined
+    A1  due on 2027-01-08: scale
+    A3  due on 2027-01-09: scale, combined
+
+| Line | Meaning |
+|-|-|
+| `due since DATE: LIMITS` | It has been due without a break since that date, and has reached those limits now. A cleaning that leaves it due is no break. |
+| `due on DATE: LIMITS` | That's the first day on which its pace takes it to a limit, with all that it reaches on that day. |
+| `not due by DATE` | Its pace takes it to no limit by the plan's end. |
+| `never fed, so no forecast` | No `day` line has given it a flow above 0. |
+
+A line ends with `(last fed DATE)` if that was before the report's date.
+
+A vessel's pace is what it gained on the last 14 dates on which it was fed, or on all of them if there are fewer, divided by their number. `--recent N`, from 1 to 365, changes the 14. Several `day` lines on one date count as one date, and cleanings and swaps leave the pace alone.
+
+**A forecast is early for a plant that rests on some days,** since it adds the pace on every calendar day. **It's late if fouling speeds up.**
 
 ## The log
 
@@ -67,6 +91,8 @@ fn main() {
 
 `swap_vessel(name)` replaces a vessel, and `vessels` and `total` hold the estimates.
 
+`foulant.plan(log, 30)`, or `foulant.plan(log, 30, recent: 7)`, gives the command's plan as a `Plan`, or none if there's no limit or no event. Its `vessels` are in the printed order, each with a `name`, a `forecast` and `last_fed`.
+
 ## What's proved, and what's tested
 
 Proved of the ledger, for every input:
@@ -90,11 +116,20 @@ Proved of the report, up to the point where its rows are laid out as text:
 - Each vessel has a row with its own masses, and the last row has the train's total.
 - The due vessels each have a row, and no other does. Its last part is "No vessel is due for cleaning." exactly when there are limits and no vessel has reached one.
 
+Proved of a plan, for every log, up to the point where it's put into words:
+- There's a plan exactly when the log has an event and leaves a limit in force. It ends on the right day, and has each vessel once, with the date on which it was last fed.
+- It says `due since` of exactly the vessels that the report calls due, with the date on which the unbroken run began and just the limits that are reached now.
+- A `due on` date is the first day on which the vessel's unrounded pace takes it to a limit, however large the masses, and comes with just the limits that are reached on that day. A vessel is `not due by` the end only if it was fed, and reaches no limit until after then.
+- Adding a cleaning or a swap to the end of a log never brings a vessel's date forward, or gives a date to one that had none.
+- With a plan, a replay comes to the same vessels, masses, limits and date as without, or is refused at the same line.
+- Making a plan can't panic.
+
 Only tested:
 - Which lines can be read: that a well-formed one is accepted, and that one with a repeat, a stray word or a line break inside it is refused.
 - That any kind of space separates words, and that a comment is accepted unless it starts like `#2`.
 - Which reason an error gives, and its wording.
 - Putting the report together: its headings, date and columns, and the names of the limits beside a due vessel.
-- The command's reading of its input, its printing and its exit codes.
+- The order of a plan's vessels and of the limits beside each, its wording, and that 14 is the default for `--recent`.
+- The command's reading of its options and its input, its printing and its exit codes.
 
-The tests compare generated seasons with a plain model after each step. Those have up to four vessels that are added at any time, changing dates, limits that are set and removed, flows in any order, and mistakes. A script runs 3,650 days of 300 vessels through the built command, and compares every line of the report. No rule rests on a check at run time.
+The tests compare generated seasons' reports and plans with a plain model's after each step. Those have up to four vessels that are added at any time, changing dates, limits that are set and removed, flows in any order, and mistakes. A script runs 3,650 days of 300 vessels through the built command, and compares every line of the report. It does the same for the longest plan, from 3,361 dates. No rule rests on a check at run time.
