@@ -22,6 +22,20 @@ pub data Feed { scale: Concentration = 0, silt: Concentration = 0, biofilm: Conc
 // `flows` has the day's feed through each vessel, by name. One that's left out was offline.
 pub data Day { feed: Feed, flows: Map<Text, Flow> }
 
+// Divides one metered flow among these vessels, to the liter. So that none of it is lost, the first
+// vessels each get one of the liters that are left over.
+pub fn equal_parts(whole: Flow, names: Set<Text>) -> Map<Text, Flow> {
+  require not names.is_empty()
+
+  (least, left_over) = (whole.units / names.size, whole.units % names.size)
+  var parts = Map<Text, Flow>()
+  for name in names {
+    parts[name] = CubicMeters.units(if parts.size < left_over { least + 1 } else { least })
+  }
+
+  parts
+}
+
 // The exact mass that so many liters leave behind.
 pub spec fn Feed.nanograms(self, kind: Kind, liters: Int) -> Int {
   match kind {

@@ -33,3 +33,27 @@ test "a day that's too large to count is none" {
   expect day_of(Feed { scale: 1.000001 }, [("A", most)]).split() is none
   expect day_of(Feed {}, [("A", most), ("B", 0.001)]).split() is none
 }
+
+fn parts_of(whole: Flow) -> List<Flow> {
+  names: List<Text> = ["C", "A", "B"]
+  parts = equal_parts(whole, Set.of(names))
+  expect parts.keys() == names
+  parts.values()
+}
+
+test "a metered flow is divided equally" {
+  expect parts_of(600) == [200, 200, 200]
+  expect parts_of(0) == [0, 0, 0]
+}
+
+test "the liters that are left over go to the first vessels" {
+  expect parts_of(100) == [33.334, 33.333, 33.333]
+  expect parts_of(200) == [66.667, 66.667, 66.666]
+  expect parts_of(0.002) == [0.001, 0.001, 0]
+}
+
+test "the largest flow is divided with no liter lost" {
+  names: List<Text> = ["A", "B", "C"]
+  parts = equal_parts(CubicMeters.units(Int.max_value()), Set.of(names[..each(1..=3)]))
+  expect maps.sum(parts, part => part.units) == Int.max_value()
+}
