@@ -52,6 +52,7 @@ A vessel's pace is what it gained on the last 14 dates on which it was fed, or o
 | `limits scale=20000 combined=45000` | A vessel is due once it holds this many mg. Give any of `scale`, `silt`, `biofilm` and `combined`. A limit that the line doesn't name stays as it was. |
 | `limits scale=none` | Removes that limit, if it's set. |
 | `2027-01-04 day scale=0.04 silt=0.02 biofilm=0.01 flows A1=210 A2=180.5` | A filtration day: the mg of each kind that a liter of feed leaves behind (up to 6 decimals), and the cubic meters fed to each vessel (up to 3). A vessel that's left out was offline. |
+| `2027-01-04 day scale=0.04 silt=0.02 biofilm=0.01 shared 600 A1 A2 A3` | The same, with one reading in cubic meters for all the vessels that follow it. Each gets an equal part, to the liter, so this counts as `flows A1=200 A2=200 A3=200`. Any liters that are left over go to the first vessels, one each. Both forms may be mixed, even on one date. |
 | `2027-01-06 clean acid 60% scale,silt A1 A2` | Removes that fraction (up to 2 decimals) of those kinds from those vessels. The chemistry's target loses the fraction twice over, here 84%. `acid` targets scale, `alkaline` silt, and `biocide` biofilm. |
 | `2027-01-06 swap A3` | Puts a new vessel in A3's place, under the same name. |
 

@@ -7,10 +7,10 @@ import unicode
 import ./cleaning { Chemistry, Cleaning, Fraction, Ratio }
 import ./deposit { Kind }
 import ./due { Limit, LimitChanges, Measure }
-import ./filtration { Concentration, CubicMeters, Day, Feed, Flow, MilligramsPerLiter }
+import ./filtration { Concentration, CubicMeters, Day, Feed, Flow, MilligramsPerLiter, equal_parts }
 import ./wording {
   name_in, says_cleaning, says_day, says_entry, says_event, says_feed, says_flows, says_limits,
-  says_names, value_in, words_of,
+  says_names, says_shared, value_in, words_of,
 }
 
 pub type Event = day(Day) | clean(Cleaning) | swap(Text)
@@ -150,12 +150,19 @@ fn parse_limit(text: Str) -> Limit? {
 }
 
 // scale=0.04 silt=0.02 biofilm=0.01 flows A1=210 A2=198.5
+// scale=0.04 silt=0.02 biofilm=0.01 shared 408.5 A1 A2
 fn parse_day(words: [Str]) -> Day {
   claim if succeeds { says_day(words, result) }
 
-  flows_at = words.find_where(word => word == "flows")
-    else fail SyntaxError.expected("the word flows after the feed analysis", none)
-  Day { feed: parse_feed(words[..flows_at]), flows: parse_flows(words[flows_at + 1..]) }
+  // Only the first of these words chooses the form, since a later one is a vessel's name.
+  form_at = words.find_where(word => word == "flows" or word == "shared")
+    else fail SyntaxError.expected("the word flows or shared after the feed analysis", none)
+  feed = parse_feed(words[..form_at])
+  rest = words[form_at + 1..]
+  Day {
+    feed,
+    flows: if words[form_at] == "flows" { parse_flows(rest) } else { parse_shared(rest) },
+  }
 }
 
 fn parse_flows(words: [Str]) -> Map<Text, Flow> {
@@ -170,11 +177,23 @@ fn parse_flows(words: [Str]) -> Map<Text, Flow> {
         and CubicMeters.read(pairs.entry_list()[at].value) == entry.value
     }
 
-    flows[name] = read_flow(value)
-      else fail SyntaxError.expected("cubic meters, 0 or more, with up to 3 decimals", value)
+    flows[name] = parse_flow(value)
   }
 
   flows
+}
+
+// 600 A1 A2 A3
+fn parse_shared(words: [Str]) -> Map<Text, Flow> {
+  claim if succeeds { says_shared(words, result) }
+
+  [reading, ..] = words else fail SyntaxError.expected("a shared flow such as 600 A1 A2", none)
+  equal_parts(parse_flow(reading), parse_names(words[1..]))
+}
+
+fn parse_flow(text: Str) -> Flow {
+  read_flow(text)
+    else fail SyntaxError.expected("cubic meters, 0 or more, with up to 3 decimals", text)
 }
 
 // Every kind is required, so that one that was forgotten isn't counted as 0.

@@ -39,6 +39,22 @@ test "a day" {
     == :day(Day { feed: Feed { scale: 1.5, silt: 0.000002 }, flows: Map.of_pairs(flows) })
 }
 
+const analysis = "scale=0.04 silt=0.02 biofilm=0.01"
+
+test "a shared day is read as the flows line that lists its parts, in the same order" {
+  (metered, listed) = each(
+    ("600 A1 A2 A3", "A1=200 A2=200 A3=200"),
+    ("180.5000 B # second stage", "B=180.5"),
+    ("100 C A B", "C=33.334 A=33.333 B=33.333"),
+    ("0 A B", "A=0 B=0"),
+    ("20 flows shared", "flows=10 shared=10"),
+    ("2 2 A=1", "2=1 A=1=1"),
+  )
+  :day(day) = event_of("day {analysis} shared {metered}") else panic("it's a day")
+  :day(expected) = event_of("day {analysis} flows {listed}") else panic("it's a day")
+  expect day == expected and day.flows.keys() == expected.flows.keys()
+}
+
 test "a cleaning" {
   :clean(cleaning) = event_of("clean biocide 62.25% silt,biofilm B A") else panic("it's a cleaning")
   expect cleaning.chemistry == :biocide and cleaning.fraction == 0.6225
@@ -76,7 +92,8 @@ test "mistakes in an event's start" {
 
 test "mistakes in a day" {
   day = "2027-01-31 day scale=1 silt=1"
-  expect error_of("{day} biofilm=1 A=1") == "expected the word flows after the feed analysis"
+  expect error_of("{day} biofilm=1 {each("A=1", "600 A", "Shared 600 A", "# shared 600 A")}")
+    == "expected the word flows or shared after the feed analysis"
   expect error_of("{day} flows A=1") == "expected biofilm in the feed analysis"
   expect error_of("{day} biofilm=1 rust=1 flows A=1")
     == `expected scale, silt or biofilm, but found "rust"`
@@ -88,6 +105,26 @@ test "mistakes in a day" {
     == "expected mg per liter, 0 or more, with up to 6 decimals, but found \"{bad}\""
   expect error_of("{day} biofilm=1 flows A={bad}")
     == "expected cubic meters, 0 or more, with up to 3 decimals, but found \"{bad}\""
+}
+
+test "mistakes in a shared day" {
+  day = "2027-01-31 day {analysis}"
+  expect error_of("{day} shared") == "expected a shared flow such as 600 A1 A2"
+  expect error_of("{day} shared 600") == "expected at least one vessel"
+  expect error_of("{day} shared {each("600", "0")} A B A") == `"A" is given twice`
+  expect error_of("2027-01-31 day scale=1 silt=1 shared 600 A")
+    == "expected biofilm in the feed analysis"
+
+  bad = each("-1", "0.0001", "1e30", "1,5", "nan", "A1", "A1=200", "flows")
+  expect error_of("{day} shared {bad}{each("", " A2")}")
+    == "expected cubic meters, 0 or more, with up to 3 decimals, but found \"{bad}\""
+}
+
+test "a day can't change its form partway" {
+  day = "2027-01-31 day {analysis}"
+  expect error_of("{day} flows A=1 shared 600 B")
+    == `expected a flow such as A1=210, but found "shared"`
+  expect error_of("{day} A=1 shared 600 B") == `expected scale, silt or biofilm, but found "A"`
 }
 
 test "mistakes in a cleaning" {

@@ -412,3 +412,147 @@ test "a vessel's name can't send control codes through the plan" with scenarios 
       .ends_with("A\u{fffd}[2J  never fed, so no forecast\nB      never fed, so no forecast\n")
   })
 }
+
+test "a shared flow is divided among the vessels that it names" with scenarios {
+  log = """
+    vessels A1 A2 A3 A4
+    limits scale=8000
+    2027-01-04 day scale=0.04 silt=0.02 biofilm=0.01 shared 600 A1 A2 A3
+
+    """
+  stdout = """
+    Estimated deposits in mg, as of 2027-01-04
+
+    vessel       scale   silt  biofilm  combined
+    A1            8000   4000     2000     14000
+    A2            8000   4000     2000     14000
+    A3            8000   4000     2000     14000
+    A4               0      0        0         0
+    whole train  24000  12000     6000     42000
+
+    Due for cleaning, with the limits reached:
+    A1  scale
+    A2  scale
+    A3  scale
+
+    """
+  expect_output("", log, stdout)
+}
+
+test "both forms of a day may be mixed, even on one date" with scenarios {
+  log = """
+    vessels A1 A2 B1
+    limits scale=50000
+    2027-01-04 day scale=0.04 silt=0.02 biofilm=0.01 shared 421 A1 A2  # first stage
+    2027-01-04 day scale=0.1 silt=0.01 biofilm=0 shared 180.5 B1
+    2027-01-05 day scale=0.04 silt=0.02 biofilm=0.01 flows A1=200 A2=100
+    2027-01-05 day scale=0.04 silt=0.02 biofilm=0.01 shared 100 A2 B1
+
+    """
+  stdout = """
+    Estimated deposits in mg, as of 2027-01-05
+
+    vessel       scale   silt  biofilm  combined
+    A1           16420   8210     4105     28735
+    A2           14420   7210     3605     25235
+    B1           20050   2805      500     23355
+    whole train  50890  18225     8210     77325
+
+    No vessel is due for cleaning.
+
+    Plan to 2027-02-04, if each vessel runs every day:
+    B1  due on 2027-01-08: scale
+    A1  due on 2027-01-10: scale
+    A2  due on 2027-01-10: scale
+
+    """
+  expect_output("--plan 30", log, stdout)
+}
+
+test "a shared day's milligrams are rounded in the order of its names" with scenarios {
+  log = """
+    vessels A B C
+    2027-01-04 day scale=0.4 silt=0.5 biofilm=0 shared 0.003 C A B
+
+    """
+  stdout = """
+    Estimated deposits in mg, as of 2027-01-04
+
+    vessel       scale  silt  biofilm  combined
+    A                1     0        0         1
+    B                0     1        0         1
+    C                0     1        0         1
+    whole train      1     2        0         3
+
+    The log sets no limits, so it can't say which vessels are due.
+
+    """
+  expect_output("", log, stdout)
+}
+
+test "shared 0 feeds no vessel, and doesn't count toward a pace" with scenarios {
+  log = """
+    vessels A B C
+    limits scale=10000
+    2027-01-04 day scale=0.04 silt=0.02 biofilm=0.01 shared 100 A B
+    2027-01-05 day scale=0.04 silt=0.02 biofilm=0.01 shared 0 A B C
+
+    """
+  stdout = """
+    Estimated deposits in mg, as of 2027-01-05
+
+    vessel       scale  silt  biofilm  combined
+    A             2000  1000      500      3500
+    B             2000  1000      500      3500
+    C                0     0        0         0
+    whole train   4000  2000     1000      7000
+
+    No vessel is due for cleaning.
+
+    Plan to 2027-01-15, if each vessel runs every day:
+    A  due on 2027-01-09: scale (last fed 2027-01-04)
+    B  due on 2027-01-09: scale (last fed 2027-01-04)
+    C  never fed, so no forecast
+
+    """
+  expect_output("--plan 10", log, stdout)
+}
+
+test "vessels may be called shared and flows, in either form" with scenarios {
+  log = """
+    vessels shared flows
+    2027-01-04 day scale=0.04 silt=0.02 biofilm=0.01 shared 20 flows shared
+    2027-01-05 day scale=0.04 silt=0.02 biofilm=0.01 flows shared=5
+
+    """
+  stdout = """
+    Estimated deposits in mg, as of 2027-01-05
+
+    vessel       scale  silt  biofilm  combined
+    shared         600   300      150      1050
+    flows          400   200      100       700
+    whole train   1000   500      250      1750
+
+    The log sets no limits, so it can't say which vessels are due.
+
+    """
+  expect_output("", log, stdout)
+}
+
+test "a shared line with a mistake is refused at its number" with scenarios {
+  day = "day scale=0.04 silt=0.02 biofilm=0.01 shared"
+  (lines, message) = each(
+    ("2027-01-04 {day} 600 A1 A2 A1", `line 2: "A1" is given twice`),
+    (
+      "2027-01-04 {day} 600 A1 A2\n2027-01-05 {day} A1 A2",
+      `line 3: expected cubic meters, 0 or more, with up to 3 decimals, but found "A1"`,
+    ),
+    ("\n2027-01-04 {day} 600", "line 3: expected at least one vessel"),
+    ("2027-01-04 {day} 600 A1 B1", `line 2: there's no vessel called "B1"`),
+    ("2027-01-04 {day} 0 A1 B1", `line 2: there's no vessel called "B1"`),
+  )
+  with_tool(() => {
+    expect run_command(each("", "--plan 30"), input: "vessels A1 A2\n{lines}\n")
+      == CommandResult { exit_code: 1, stderr: "foulant: {message}\n" }
+  })
+}

@@ -36,10 +36,30 @@ pub spec fn says_flows(words: [Str], flows: Map<Text, Flow>) -> Bool {
   }
 }
 
+// A reading, and then the vessels in the order of their flows. Each has an equal part in whole
+// liters, and the liters that are left over go to the first vessels.
+pub spec fn says_shared(words: [Str], flows: Map<Text, Flow>) -> Bool {
+  words.size > 1
+    and CubicMeters.read(words[0]) is some(reading)
+    and says_names(words[1..], flows.keys())
+    and every at, entry in flows.entry_list() {
+      entry.value.units
+        == reading.units / flows.size + if at < reading.units % flows.size { 1 } else { 0 }
+    }
+}
+
+// Where a day's analysis ends, which is at the first word that isn't a pair such as scale=0.04.
+spec fn analysis_end(words: [Str]) -> Int? { words.find_where(word => not word.has('=')) }
+
+// The word that follows the analysis chooses the form.
 pub spec fn says_day(words: [Str], day: Day) -> Bool {
-  words.find("flows") is some(at)
+  analysis_end(words) is some(at)
     and says_feed(words[..at], day.feed)
-    and says_flows(words[at + 1..], day.flows)
+    and if words[at] == "flows" {
+      says_flows(words[at + 1..], day.flows)
+    } else {
+      words[at] == "shared" and says_shared(words[at + 1..], day.flows)
+    }
 }
 
 pub spec fn says_names(words: [Str], names: [Text]) -> Bool {

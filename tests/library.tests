@@ -54,3 +54,13 @@ test "another project can get a plan as data" {
   expect foulant.plan("vessels A", 7) is none
   expect foulant.plan(log + "vessels A", 7) fails LogError { line_number: 5, .. }
 }
+
+test "another project can replay and plan a log with a shared flow" {
+  log = "vessels A B C\nlimits scale=200000\n2027-01-01 day scale=1 silt=0 biofilm=0"
+  season = foulant.replay("{log} shared 100 B C A")
+  expect season.ledger.vessels.values().map(deposit => deposit.scale) == [33_333, 33_334, 33_333]
+  expect season.ledger.total == Deposit { scale: 100_000 }
+
+  planned = foulant.plan("{log} shared 100 B C A", 7) else panic("the log has a limit and an event")
+  expect planned == foulant.plan("{log} flows B=33.334 C=33.333 A=33.333", 7)
+}
