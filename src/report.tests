@@ -19,6 +19,7 @@ type Setting = unnamed | set(SmallLimit) | removed  // What a line says of one l
 // A list of vessels is in any order, and its repeats are dropped.
 type Step =
   | day(feed: [NanogramsPerLiter; 3], flows: List<(Vessel, Liters)>)
+  | shared_day(feed: [NanogramsPerLiter; 3], reading: Liters, vessels: List<Vessel>)
   | clean(chemistry: Index, percent: Hundredths, kinds: [Bool; 3], vessels: List<Vessel>)
   | swap(vessel: Vessel)
   | add(vessels: List<Vessel>)
@@ -29,16 +30,33 @@ const kind_names: List<Text> = ["scale", "silt", "biofilm"]
 const measure_names: List<Text> = ["scale", "silt", "biofilm", "combined"]
 const chemistry_names: List<Text> = ["acid", "alkaline", "biocide"]  // In their targets' order.
 
-fn Step.is_event(self) -> Bool { self is :day(_, _) | :clean(_, _, _, _) | :swap(_) }
+fn Step.is_event(self) -> Bool {
+  self is :day(_, _) | :shared_day(_, _, _) | :clean(_, _, _, _) | :swap(_)
+}
 
 // The vessels that the step names, once each and in its order.
 fn Step.named(self) -> List<Vessel> {
   match self {
     :day(_, flows) => Map.of_pairs(flows).keys()
-    :clean(_, _, _, vessels) | :add(vessels) => Set.of(vessels).keys()
+    :shared_day(_, _, vessels) | :clean(_, _, _, vessels) | :add(vessels) => Set.of(vessels).keys()
     :swap(vessel) => [vessel]
     :limits(_) => []
   }
+}
+
+// The liters that the step feeds to each vessel, in its order. Of a shared reading, each vessel in
+// turn takes an equal part of what's left, rounded up.
+fn Step.liters(self) -> Map<Vessel, Liters> {
+  if self is :day(_, flows) { return Map.of_pairs(flows) }
+
+  var parts = Map<Vessel, Liters>()
+  if self is :shared_day(_, reading, _) {
+    for at, vessel in @named() {
+      parts[vessel] = (reading - parts.values().sum()).ceil_div(@named().size - at)
+    }
+  }
+
+  parts
 }
 
 // Whether a line can say this step, since none of a line's lists may be empty.
@@ -46,7 +64,7 @@ fn Step.can_be_written(self) -> Bool {
   match self {
     :limits(settings) => settings.any(setting => setting != :unnamed)
     :clean(_, _, kinds, vessels) => kinds.has(true) and not vessels.is_empty()
-    :day(_, _) | :swap(_) | :add(_) => not @named().is_empty()
+    :day(_, _) | :shared_day(_, _, _) | :swap(_) | :add(_) => not @named().is_empty()
   }
 }
 
@@ -68,13 +86,19 @@ fn Setting.word(self, name: Str) -> Text? {
   }
 }
 
+fn analysis(feed: [NanogramsPerLiter; 3]) -> Text {
+  [0, 1, 2].map(i => "{kind_names[i]}={decimal(feed[i], 6)}").join(" ")
+}
+
 fn Step.line(self, date: Date) -> Text {
   names = @named().map(vessel => vessel_names[vessel]).join(" ")
   match self {
     :day(feed, flows) => {
-      analysis = [0, 1, 2].map(i => "{kind_names[i]}={decimal(feed[i], 6)}").join(" ")
       volumes = Map.of_pairs(flows).map((v, liters) => "{vessel_names[v]}={decimal(liters, 3)}")
-      "{date} day {analysis} flows {volumes.join(" ")}\n"
+      "{date} day {analysis(feed)} flows {volumes.join(" ")}\n"
+    }
+    :shared_day(feed, reading, _) => {
+      "{date} day {analysis(feed)} shared {decimal(reading, 3)} {names}\n"
     }
     :clean(chemistry, percent, kinds, _) => {
       what = [0, 1, 2].filter(i => kinds[i]).map(i => kind_names[i]).join(",")
@@ -95,8 +119,8 @@ fn rounded(nanograms: Int) -> Int { (nanograms + 500_000) / 1_000_000 }
 fn mass_after(step: Step, vessel: Vessel, kind: Int, mass: Int) -> Int {
   at = step.named().find(vessel) else return mass
   match step {
-    :day(feed, flows) => {
-      liters = Map.of_pairs(flows).values()
+    :day(feed, _) | :shared_day(feed, _, _) => {
+      liters = step.liters().values()
       mass + rounded(feed[kind] * liters[..at + 1].sum()) - rounded(feed[kind] * liters[..at].sum())
     }
     :clean(chemistry, percent, kinds, _) => {
@@ -144,11 +168,9 @@ fn Model.write(edit self, step: Step, date: Date) {
     }
   }
 
-  if step is :day(_, flows) {
-    for vessel, liters in Map.of_pairs(flows) {
-      gain = [0, 1, 2].map(kind => mass_after(step, vessel, kind, 0))
-      @shares.push(Share { vessel, date, liters, gain })
-    }
+  for vessel, liters in step.liters() {
+    gain = [0, 1, 2].map(kind => mass_after(step, vessel, kind, 0))
+    @shares.push(Share { vessel, date, liters, gain })
   }
 
   for vessel in @train {

@@ -57,6 +57,26 @@ awk 'BEGIN { for (i = 10; i < 300; i++) print int((36500 + i - 1) / i), i }' | s
 } > expected
 sed -n '/^Plan to/,$p' out | tr -s ' ' | diff expected -
 
+# 300 vessels share a reading on each of 3,360 dates, with 150 liters left over. That gives the same
+# report and plan as listing the parts, and the train gains just what the readings leave behind.
+for form in shared flows; do
+  awk -v form="$form" 'BEGIN {
+    for (i = 1; i <= 300; i++) {
+      names = names " V" i
+      parts = parts " V" i "=" (i <= 150 ? "200.001" : "200")
+    }
+    print "vessels Spare" names
+    print "limits scale=1000000000"
+    for (year = 2018; year <= 2027; year++) for (month = 1; month <= 12; month++)
+      for (day = 1; day <= 28; day++)
+        printf "%d-%02d-%02d day scale=1 silt=0.02 biofilm=0 %s%s\n", year, month, day, form,
+          (form == "shared" ? " 60000.15" names : parts)
+  }' | "$PROGRAM" --plan 3650 --recent 365 > "$form.out"
+done
+diff flows.out shared.out
+grep -Eq '^Spare +0 +0 +0 +0$' shared.out
+grep -Eq '^whole train +201600504000 +4032010080 +0 +205632514080$' shared.out
+
 if [ -w /dev/full ]; then
   code=0
   echo 'vessels A' | "$PROGRAM" > /dev/full 2> err || code=$?
