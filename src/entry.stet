@@ -9,8 +9,8 @@ import ./deposit { Kind }
 import ./due { Limit, LimitChanges, Measure }
 import ./filtration { Concentration, CubicMeters, Day, Feed, Flow, MilligramsPerLiter, equal_parts }
 import ./wording {
-  name_in, says_cleaning, says_day, says_entry, says_event, says_feed, says_flows, says_limits,
-  says_names, says_shared, value_in, words_of,
+  analysis_end, name_in, says_cleaning, says_day, says_entry, says_event, says_feed, says_flows,
+  says_limits, says_names, says_shared, value_in, words_of,
 }
 
 pub type Event = day(Day) | clean(Cleaning) | swap(Text)
@@ -112,6 +112,10 @@ fn parse_pairs(words: [Str], form: Str) -> Map<Text, Text> {
     }
   }
 
+  claim if succeeds {
+    every word in words { word.has('=') }
+  }
+
   if words.is_empty() { fail SyntaxError.expected(form, none) }
 
   var pairs = Map<Text, Text>()
@@ -158,6 +162,7 @@ fn parse_day(words: [Str]) -> Day {
   form_at = words.find_where(word => word == "flows" or word == "shared")
     else fail SyntaxError.expected("the word flows or shared after the feed analysis", none)
   feed = parse_feed(words[..form_at])
+  prove analysis_end(words) == form_at
   rest = words[form_at + 1..]
   Day {
     feed,
@@ -199,6 +204,9 @@ fn parse_flow(text: Str) -> Flow {
 // Every kind is required, so that one that was forgotten isn't counted as 0.
 fn parse_feed(words: [Str]) -> Feed {
   claim if succeeds { says_feed(words, result) }
+  claim if succeeds {
+    every word in words { word.has('=') }
+  }
 
   pairs = parse_pairs(words, "a feed analysis such as scale=0.04")
   for name, _ in pairs { _ = parse_kind(name) }

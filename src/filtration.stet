@@ -27,6 +27,12 @@ pub data Day { feed: Feed, flows: Map<Text, Flow> }
 pub fn equal_parts(whole: Flow, names: Set<Text>) -> Map<Text, Flow> {
   require not names.is_empty()
 
+  claim result.keys() == names.keys()
+  claim every at, entry in result.entry_list() {
+    entry.value.units
+      == whole.units / names.size + if at < whole.units % names.size { 1 } else { 0 }
+  }
+
   (least, left_over) = (whole.units / names.size, whole.units % names.size)
   var parts = Map<Text, Flow>()
   for name in names {
