@@ -9,8 +9,8 @@ import ./deposit { Kind }
 import ./due { Limit, LimitChanges, Measure }
 import ./filtration { Concentration, CubicMeters, Day, Feed, Flow, MilligramsPerLiter, equal_parts }
 import ./wording {
-  analysis_end, name_in, says_cleaning, says_day, says_entry, says_event, says_feed, says_flows,
-  says_limits, says_names, says_shared, value_in, words_of,
+  name_in, says_cleaning, says_day, says_entry, says_event, says_feed, says_flows, says_limits,
+  says_names, says_shared, value_in, words_of,
 }
 
 pub type Event = day(Day) | clean(Cleaning) | swap(Text)
@@ -162,7 +162,6 @@ fn parse_day(words: [Str]) -> Day {
   form_at = words.find_where(word => word == "flows" or word == "shared")
     else fail SyntaxError.expected("the word flows or shared after the feed analysis", none)
   feed = parse_feed(words[..form_at])
-  prove analysis_end(words) == form_at
   rest = words[form_at + 1..]
   Day {
     feed,

@@ -88,7 +88,7 @@ proof fn parts_add_up(flows: Map<Text, Flow>, least: Int, left_over: Int, count:
 }
 
 // Where a day's analysis ends, which is at the first word that isn't a pair such as scale=0.04.
-pub spec fn analysis_end(words: [Str]) -> Int? { words.find_where(word => not word.has('=')) }
+spec fn analysis_end(words: [Str]) -> Int? { words.find_where(word => not word.has('=')) }
 
 // The word that follows the analysis chooses the form.
 pub spec fn says_day(words: [Str], day: Day) -> Bool {
