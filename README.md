@@ -61,9 +61,10 @@ Dates can't go backward. A word that starts with `#` begins a comment, so a name
 A line that holds a zero byte is refused, even in a comment, since a power cut can leave zeros where events were.
 
 Watch for these, which give no error:
-- **A log that's cut off, or appended to in the middle of a line, may be misread.** One that's cut off in `A3=220` is read as `A3=22`, and an event that's appended to an unfinished comment is lost.
+- **A log that's cut off, or appended to in the middle of a line, may be misread.** One that's cut off in `A3=220` is read as `A3=22`, a `shared` line that loses its last names gives their flow to the others, and an event that's appended to an unfinished comment is lost.
 - **A day that's pasted twice counts twice.**
-- **Rounding can move a vessel by up to 1 mg of each kind for each `day` line.** Two that each gain 0.4 mg a day end a year with 0 and 365 mg, and not 146 each.
+- **If vessels are named by numbers, a forgotten reading may not be noticed.** `shared 1 2 3` divides one cubic meter between vessels 2 and 3.
+- **Rounding can move a vessel by up to 1 mg of each kind for each `day` line.** Two that each gain 0.4 mg a day end a year with 0 and 365 mg, and not 146 each. A `shared` line can also move it by up to what one liter leaves behind.
 
 ## The library
 
@@ -107,6 +108,8 @@ Proved of the ledger, for every input:
 
 Proved of a replay, for every log:
 - A line that's accepted is read as what it says: its date, names, numbers, chemistry and kinds, and a day's flows in their order. Only a line that's blank or a comment is skipped, and a word such as `#2` after a line's first never starts a comment or names a vessel. Splitting a line into words, and the value of a written number or date, are left to Stet's own library.
+- A `day` line's form is chosen by the word that follows its analysis, whatever its vessels are called.
+- A `shared` line's parts add up to exactly its reading, and no two differ by more than a liter, with the larger ones first. A vessel that it doesn't name isn't fed by it, and gains nothing.
 - The result is that of applying each entry once, in the log's order. That covers the vessels, every milligram in each, each limit and the last event's date.
 - A log is refused exactly when a line can't be read, adds a vessel that's already there, goes back in time, or has an event that the ledger refuses. The error has the first such line's number. A line that holds a zero byte can never be read.
 - A limit stays in force until a later line names that same limit, and only `none` removes one.
@@ -133,4 +136,4 @@ Only tested:
 - The order of a plan's vessels and of the limits beside each, its wording, and that 14 is the default for `--recent`.
 - The command's reading of its options and its input, its printing and its exit codes.
 
-The tests compare generated seasons' reports and plans with a plain model's after each step. Those have up to four vessels that are added at any time, changing dates, limits that are set and removed, flows in any order, and mistakes. A script runs 3,650 days of 300 vessels through the built command, and compares every line of the report. It does the same for the longest plan, from 3,361 dates. No rule rests on a check at run time.
+The tests compare generated seasons' reports and plans with a plain model's after each step. Those have up to four vessels that are added at any time, changing dates, limits that are set and removed, flows in any order, shared readings, and mistakes. A script runs 3,650 days of 300 vessels through the built command, and compares every line of the report. It does the same for the longest plan, from 3,361 dates, and checks that 3,360 `shared` lines give the same report and plan as their parts do. No rule rests on a check at run time.
