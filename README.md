@@ -100,36 +100,42 @@ fn main() {
 Proved of the ledger, for every input:
 - No vessel's deposit of any kind goes below zero.
 - After every event, the vessels' deposits of each kind add up to the train's recorded total.
-- A day adds exactly its estimate across all vessels. Each vessel gains its share, rounded in the order in which the day lists its flows. That's less than 1 mg from what its own flow leaves behind, and one that was offline gains nothing.
-- A cleaning removes the stated fraction of the chosen kinds, rounded down, and never more than was there. It does so twice over for the target that's given above for its chemistry. Other kinds, and vessels that it didn't name, don't change.
+- A day adds exactly its estimate across all vessels. A vessel that was offline gains nothing.
+- Each vessel gains what its own flow leaves behind, to within 1 mg of each kind. That's for one `day` line, so the rounding can add up over a season.
+- A cleaning removes the stated fraction of the chosen kinds, rounded down, and never more than was there. If its chemistry's target is one of those kinds, that kind loses the fraction twice over. Other kinds, and vessels that it didn't name, don't change.
 - A swap leaves that vessel clean, and the others as they were. Vessels stay in the order in which they were added.
 - The ledger refuses an event only if it names an unknown vessel, or is a day whose liters or resulting milligrams won't fit in 64 bits. A refused event changes nothing.
 - The vessels that are called due are exactly those that have reached a limit, in the train's order, each with just the limits that it has reached.
 
-Proved of a replay, for every log:
-- A line that's accepted is read as what it says: its date, names, numbers, chemistry and kinds, and a day's flows in their order. Only a line that's blank or a comment is skipped, and a word such as `#2` after a line's first never starts a comment or names a vessel. Splitting a line into words, and the value of a written number or date, are left to Stet's own library.
+Proved of a replay, for every log, though it's only tested that a well-formed line can be read:
+- A line that's accepted is read as what it says: its date, names, numbers, chemistry and kinds, and a day's flows in their order. Splitting it into words, and the value of a written number or date, are left to Stet's own library.
+- Only blank lines and comments are skipped. A word such as `#2` never names a vessel, and starts a comment only if it's the line's first word.
 - A `day` line's form is chosen by the word that follows its analysis, whatever its vessels are called.
 - A `shared` line's parts add up to exactly its reading, and no two differ by more than a liter, with the larger ones first. A vessel that it doesn't name isn't fed by it, and gains nothing.
-- The result is that of applying each entry once, in the log's order. That covers the vessels, every milligram in each, each limit and the last event's date.
-- A log is refused exactly when a line can't be read, adds a vessel that's already there, goes back in time, or has an event that the ledger refuses. The error has the first such line's number. A line that holds a zero byte can never be read.
+- The result is that of applying each line once, in the log's order. That covers the vessels, every milligram in each, each limit and the last event's date.
+- A log is refused exactly when a line can't be read, adds a vessel that's already there, goes back in time, or has an event that the ledger refuses. The error has the first such line's number.
+- A log that holds a zero byte is always refused.
 - A limit stays in force until a later line names that same limit, and only `none` removes one.
 - A vessel that's due stays due until it's cleaned or swapped, or a limit that it has reached is raised or removed.
 - Neither the ledger nor the log's reader can panic.
 
 Proved of the report, up to the point where its rows are laid out as text:
 - Each vessel has a row with its own masses, and the last row has the train's total.
-- The due vessels each have a row, and no other does. Its last part is "No vessel is due for cleaning." exactly when there are limits and no vessel has reached one.
+- The list of due vessels has every vessel that has reached a limit, and no other.
+- It says "No vessel is due for cleaning." exactly when there are limits and no vessel has reached one.
 
 Proved of a plan, for every log, up to the point where it's put into words:
-- There's a plan exactly when the log has an event and leaves a limit in force. It ends on the right day, and has each vessel once, with the date on which it was last fed.
-- It says `due since` of exactly the vessels that the report calls due, with the date on which the unbroken run began and just the limits that are reached now.
-- A `due on` date is the first day on which the vessel's unrounded pace takes it to a limit, however large the masses, and comes with just the limits that are reached on that day. A vessel is `not due by` the end only if it was fed, and reaches no limit until after then.
-- Adding a cleaning or a swap to the end of a log never brings a vessel's date forward, or gives a date to one that had none.
+- There's a plan exactly when the log has an event and leaves a limit in force. It ends the given number of days after the last event, or on 9999-12-31 if that's sooner.
+- It has each vessel once, with the date on which it was last fed.
+- It says `due since` of exactly the vessels that the report calls due, with the date since which each has been due without a break, and just the limits that it has reached now.
+- A `due on` date is the first day on which the vessel's unrounded pace takes it to a limit, however large the masses, and comes with just the limits that are reached on that day.
+- A vessel is `not due by` the end only if it was fed, and reaches no limit until after then.
+- Adding a cleaning or a swap to the end of a log never makes a vessel's due date earlier, or gives a due date to one that had none.
 - With a plan, a replay comes to the same vessels, masses, limits and date as without, or is refused at the same line.
 - Making a plan can't panic.
 
 Only tested:
-- Which lines can be read: that a well-formed one is accepted, and that one with a repeat, a stray word or a line break inside it is refused.
+- That a line with a repeat, a stray word or a line break inside it is refused.
 - That any kind of space separates words, and that a comment is accepted unless it starts like `#2`.
 - Which reason an error gives, and its wording.
 - Putting the report together: its headings, date and columns, and the names of the limits beside a due vessel.
