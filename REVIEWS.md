@@ -22,3 +22,24 @@ Each of these follows README.md or NOTES.md, and exits with 0, but could leave a
 7. **Should rounding be carried from day to day?** A year of `biofilm=0.000004 shared 200 A B` gives A 0 mg and B 365 mg, where each should have 146. With `limits biofilm=100`, A is `not due by 2037-12-28`. This matters only where a vessel gains a few mg a line or less.
 
 The question at the top of NOTES.md, on who gets the liters that are left over, moves at most a liter a line, and did no harm in these trials.
+
+## 2027-01-07: a second review, of what the first didn't try
+
+**No bug was found.**
+
+### What was tried
+- The release build, made as README.md says, on 60,000 logs against a new model that reads the raw bytes. Most logs were damaged by a stray byte, a cut or a pasted stretch, and many numbers had exponents or long runs of zeros. Every report and plan agreed, and so did the line number of each of the 42,559 refusals.
+- Older versions. The 9,828 of those logs that the program accepted before `shared` give the same report and plan today, and the same report as before `--plan` was added.
+- What's left to Stet's own library: every Unicode character that's allowed in a name, every date from year 1 to 9999 in a log, and a `due on` date for each day of five centuries.
+- A cleaning or a swap put into the middle of 4,169 logs, since the proof covers only one at the end. No due date came forward.
+- Input that comes a byte at a time, from a named pipe or a terminal, or is stopped by a signal or a reset connection. Also a log that's replaced while it's read, a slow reader, and a limit on the output's size. No partial report exited with 0.
+- The library, from another project: empty days and cleanings, odd names, a copied ledger, refused events, and adding a day to a replayed season.
+- Speed: 100,000 tied vessels in a plan, 10 MB of zeros in a number, daily changes of limit for ten years, and two million library calls. Each took about a second or less.
+
+### For the owner to decide
+These go on from the seven above, with the same DAY, and give no error either.
+
+8. **Should README.md warn that a limit applies to every vessel, wherever its line is?** After `vessels A`, `limits scale=8000` and `DAY flows A=300`, A is due. Someone who then adds a second stage, or pastes in another train's log, with `vessels B` and `limits scale=20000`, raises A's limit too, and gets "No vessel is due for cleaning."
+9. **Should a `vessels` line that has another line joined to it be refused?** Any word is a name, so `vessels B DAY flows A=300` adds vessels called `2027-01-04`, `day`, `scale=0.04` and so on. The day is lost, and A isn't due. `vessels B limits scale=8000` loses its limit in the same way. The odd rows do show in the table.
+10. **Should a mistyped limit that's put right on the next line restart `due since`?** With A due since 2027-01-04 and a last event on 2027-03-01, `limits scale=80000` and then `limits scale=8000` make it `due since 2027-03-01`. NOTES.md says so, but it hides eight weeks of waiting. Mending the wrong line in place avoids it.
+11. **Should README.md's library example warn of a vessel that's listed twice?** It builds a day's flows with `Map.of_pairs`, which keeps only a name's last flow. `[("A1", 300), ("A1", 100), ("A2", 100)]` gives A1 4000 mg of scale, and the 300 cubic meters are lost. A log refuses the same slip, but the ledger never sees it.
