@@ -556,3 +556,86 @@ test "a shared line with a mistake is refused at its number" with scenarios {
       == CommandResult { exit_code: 1, stderr: "foulant: {message}\n" }
   })
 }
+
+const metered_day = "2027-01-04 day scale=0.04 silt=0.02 biofilm=0.01 shared"
+
+fn expect_refusal(log: Str, message: Str) {
+  with_tool(() => {
+    for arguments in ["", "--plan 30"] {
+      expect run_command(arguments, input: log)
+        == CommandResult { exit_code: 1, stderr: "foulant: {message}\n" }
+    }
+  })
+}
+
+test "a forgotten reading is refused, though vessels have numbers for names" with scenarios {
+  (train, lines, line_number, word) = each(
+    ("101 102 103", "{metered_day} 101 102 103", 3, "101"),
+    ("101 102 103", "{metered_day} 101 102 103 # and 101", 3, "101"),
+    ("101 102 103", "{metered_day} 103", 3, "103"),
+    ("1.1 1.2 2.1 2.2", "{metered_day} 400 1.1 1.2\n{metered_day} 2.1 2.2", 4, "2.1"),
+  )
+  advice = "a true reading can be written another way, such as 600.0 for 600"
+  expect_refusal(
+    "vessels {train}\nlimits scale=8000\n{lines}\n",
+    "line {line_number}: \"{word}\" names a vessel, so the reading may be missing; {advice}",
+  )
+}
+
+test "a reading that's written another way isn't taken for a name" with scenarios {
+  stdout = """
+    Estimated deposits in mg, as of 2027-01-04
+
+    vessel       scale  silt  biofilm  combined
+    101              0     0        0         0
+    102           2020  1010      505      3535
+    103           2020  1010      505      3535
+    whole train   4040  2020     1010      7070
+
+    No vessel is due for cleaning.
+
+    """
+  log = "vessels 101 102 103\nlimits scale=8000\n{metered_day} 101.0 102 103\n"
+  expect_output("", log, stdout)
+}
+
+test "a reading may be the name of a vessel that its line goes on to name" with scenarios {
+  stdout = """
+    Estimated deposits in mg, as of 2027-01-04
+
+    vessel       scale  silt  biofilm  combined
+    101           2020  1010      505      3535
+    102           2020  1010      505      3535
+    103              0     0        0         0
+    whole train   4040  2020     1010      7070
+
+    No vessel is due for cleaning.
+
+    Plan to 2027-02-03, if each vessel runs every day:
+    101  due on 2027-01-07: scale
+    102  due on 2027-01-07: scale
+    103  never fed, so no forecast
+
+    """
+  log = "vessels 101 102 103\nlimits scale=8000\n{metered_day} 101 {each("102 101", "101 102")}\n"
+  expect_output("--plan 30", log, stdout)
+}
+
+test "a reading may be the name of a vessel that's added later" with scenarios {
+  stdout = """
+    Estimated deposits in mg, as of 2027-01-04
+
+    vessel       scale   silt  biofilm  combined
+    A            12000   6000     3000     21000
+    B            12000   6000     3000     21000
+    600              0      0        0         0
+    whole train  24000  12000     6000     42000
+
+    Due for cleaning, with the limits reached:
+    A  scale
+    B  scale
+
+    """
+  log = "vessels A B # area=37\nlimits scale=8000\n{metered_day} 600 A B\nvessels 600\n"
+  expect_output("", log, stdout)
+}

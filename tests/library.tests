@@ -64,3 +64,9 @@ test "another project can replay and plan a log with a shared flow" {
   planned = foulant.plan("{log} shared 100 B C A", 7) else panic("the log has a limit and an event")
   expect planned == foulant.plan("{log} flows B=33.334 C=33.333 A=33.333", 7)
 }
+
+test "another project's log is refused if a reading was forgotten" {
+  log = "vessels 1 2 3\nlimits scale=8000\n2027-01-01 day scale=1 silt=0 biofilm=0 shared 1 2 3"
+  expect foulant.replay(log) fails LogError { line_number: 3, .. }
+  expect foulant.plan(log, 7) fails LogError { line_number: 3, .. }
+}
