@@ -12,6 +12,7 @@ import ./history {
   may_follow, names_only, train_after,
 }
 import ./ledger { Ledger, Refusal }
+import ./wording { lacks_reading, words_of }
 
 // Where a log ends up. `limits` is none if no limit is left, and `last_date` if it had no events.
 pub data Season { ledger: Ledger, limits: Limits? = none, last_date: Date? = none }
@@ -163,6 +164,20 @@ pub fn replay(log: [u8]) -> Season {
   }
 
   season
+}
+
+// A forgotten reading never passes for a smaller flow, whatever the vessels are called. `slipped`
+// is `log` as far as the line at this index, which has lost its reading.
+pub proof fn forgotten_reading_is_refused(log: [u8], slipped: [u8], at: Int) {
+  spec lines = lines_of(log)
+  spec slips = lines_of(slipped)
+
+  require 0 <= at < lines.size, at < slips.size, slips[..at] == lines[..at]
+  require lines[at].utf8() is some(line)
+    and slips[at].utf8() is some(slip)
+    and lacks_reading(words_of(slip), words_of(line))
+
+  claim if replay(log) returns _ { not (replay(slipped) returns _) }
 }
 
 // Unicode's line breaks: line feed, vertical tab, form feed, carriage return, next line, and the

@@ -101,6 +101,17 @@ pub spec fn says_day(words: [Str], day: Day) -> Bool {
     }
 }
 
+// Whether `line` is a `day` line with a shared flow, and `slip` is that line without its reading.
+pub spec fn lacks_reading(slip: [Str], line: [Str]) -> Bool {
+  line.size > 2
+    and line[0] != "vessels"
+    and line[1] == "day"
+    and analysis_end(line[2..]) is some(at)
+    and line[2 + at] == "shared"
+    and line.size > 3 + at
+    and slip == line[..3 + at] + line[4 + at..]
+}
+
 pub spec fn says_names(words: [Str], names: [Text]) -> Bool {
   names.size == words.size and every at, name in names { name == words[at] }
 }
