@@ -21,6 +21,7 @@
 15. A `shared` line's parts add up to exactly its reading, and no two differ by more than a liter. It counts like a `flows` line that lists them in the same order.
 16. A vessel that a `shared` line doesn't name gains nothing from it.
 17. A log with no `shared` line gives the report and plan that it gave before that form was added, even if it has a vessel called `shared`.
+18. Taking the reading out of a `shared` line that's accepted always gives a log that's refused.
 
 ## Other rules that a user would notice
 - A feed analysis says how many mg of each kind a liter of feed *leaves behind*, and the day's estimate is that times the flow. So a lab's raw concentration has to be scaled by the part that sticks before it's logged.
@@ -32,7 +33,6 @@
 - Events on one date apply in the log's order. Two `day` lines on one date both count, so that a day can be split around a cleaning. That holds even if they're the same.
 - A date far in the future is accepted.
 - A vessel whose part of a `shared` reading is 0 liters wasn't fed by that line, though it still has to be in the train. That's every vessel of `shared 0`, and C in `shared 0.002 A B C`.
-- The word after `shared` is always the reading, even if a vessel has that name.
 - A `day` line has to give all three kinds, even those that are 0.
 - A vessel, kind or limit that's given twice on a line is refused. So is a number with too many decimals (trailing zeros aside), which is never rounded.
 - `vessels` and `limits` lines may come anywhere, but a vessel has to be added before an event names it.

@@ -58,12 +58,13 @@ A vessel's pace is what it gained on the last 14 dates on which it was fed, or o
 
 Dates can't go backward. A word that starts with `#` begins a comment, so a name can't start with one, though `PV#2` is fine. If that word has a digit straight after its `#`, as `#2` does, and isn't the line's first, it could be meant as a name, and the line is refused. Write `# 2` for a comment.
 
+A `shared` line is refused if its reading is, letter for letter, the name of a vessel that's in the train by then, unless the line goes on to name that vessel. With vessels 101, 102 and 103, `shared 101 102 103` may have lost its reading. If 101 is the true reading, write it another way, as in `shared 101.0 102 103`. `shared 101 101 102 103` is fine as it is.
+
 A line that holds a zero byte is refused, even in a comment, since a power cut can leave zeros where events were.
 
 Watch for these, which give no error:
 - **A log that's cut off, or appended to in the middle of a line, may be misread.** One that's cut off in `A3=220` is read as `A3=22`, a `shared` line that loses its last names gives their flow to the others, and an event that's appended to an unfinished comment is lost.
 - **A day that's pasted twice counts twice.**
-- **If vessels are named by numbers, a forgotten reading may not be noticed.** `shared 1 2 3` divides one cubic meter between vessels 2 and 3.
 - **Rounding can move a vessel by up to 1 mg of each kind for each `day` line.** Two that each gain 0.4 mg a day end a year with 0 and 365 mg, and not 146 each. A `shared` line can also move it by up to what one liter leaves behind.
 
 ## The library

@@ -13,12 +13,17 @@ import ./wording {
   says_names, says_shared, value_in, words_of,
 }
 
-pub type Event = day(Day) | clean(Cleaning) | swap(Text)
+pub type Event =
+  | day(Day, reading: Text?)  // `reading` is the word after `shared`, or none for a `flows` line.
+  | clean(Cleaning)
+  | swap(Text)
+
 pub type Entry = vessels(List<Text>) | limits(LimitChanges) | event(Date, Event)
 
 pub type SyntaxError =
   | expected(what: Text, found: Text?)  // `found` is none if the line left it out.
   | repeated(Text)
+  | only_reading(Text)     // A `shared` line that ends at this word, where a vessel should follow.
   | name_or_comment(Text)  // A word such as #2, which could be meant as either.
 
 SyntaxError is Shown {
@@ -27,6 +32,7 @@ SyntaxError is Shown {
       :expected(what, some(found)) => "expected {what}, but found \"{found}\""
       :expected(what, none) => "expected {what}"
       :repeated(word) => "\"{word}\" is given twice"
+      :only_reading(_) => "expected at least one vessel"
       :name_or_comment(word) => {
         advice = "a name can't start with #, and a comment here needs a space after the #"
         "found \"{word}\", but {advice}"
@@ -80,7 +86,7 @@ fn parse_event(words: [Str]) -> Event {
   claim if succeeds { says_event(words, result) }
 
   match words {
-    ["day", ..] => :day(parse_day(words[1..]))
+    ["day", ..] => parse_day(words[1..])
     ["clean", ..] => :clean(parse_cleaning(words[1..]))
     ["swap", name] => :swap(name)
     ["swap", ..] => fail SyntaxError.expected("one vessel to swap", none)
@@ -155,18 +161,20 @@ fn parse_limit(text: Str) -> Limit? {
 
 // scale=0.04 silt=0.02 biofilm=0.01 flows A1=210 A2=198.5
 // scale=0.04 silt=0.02 biofilm=0.01 shared 408.5 A1 A2
-fn parse_day(words: [Str]) -> Day {
-  claim if succeeds { says_day(words, result) }
+fn parse_day(words: [Str]) -> Event {
+  claim if succeeds {
+    result is :day(day, reading) and says_day(words, day, reading)
+  }
 
   // Only the first of these words chooses the form, since a later one is a vessel's name.
   form_at = words.find_where(word => word == "flows" or word == "shared")
     else fail SyntaxError.expected("the word flows or shared after the feed analysis", none)
   feed = parse_feed(words[..form_at])
   rest = words[form_at + 1..]
-  Day {
-    feed,
-    flows: if words[form_at] == "flows" { parse_flows(rest) } else { parse_shared(rest) },
-  }
+  if words[form_at] == "flows" { return :day(Day { feed, flows: parse_flows(rest) }, none) }
+
+  flows = parse_shared(rest)
+  :day(Day { feed, flows }, rest[0])
 }
 
 fn parse_flows(words: [Str]) -> Map<Text, Flow> {
@@ -192,7 +200,9 @@ fn parse_shared(words: [Str]) -> Map<Text, Flow> {
   claim if succeeds { says_shared(words, result) }
 
   [reading, ..] = words else fail SyntaxError.expected("a shared flow such as 600 A1 A2", none)
-  equal_parts(parse_flow(reading), parse_names(words[1..]))
+  whole = parse_flow(reading)
+  if words.size == 1 { fail SyntaxError.only_reading(reading) }
+  equal_parts(whole, parse_names(words[1..]))
 }
 
 fn parse_flow(text: Str) -> Flow {

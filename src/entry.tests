@@ -36,7 +36,7 @@ test "limits" {
 test "a day" {
   flows: List<(Text, Flow)> = [("A", 210), ("B", 0.125)]
   expect event_of("day silt=0.000002 scale=1.5 biofilm=0 flows A=210 B=0.125")
-    == :day(Day { feed: Feed { scale: 1.5, silt: 0.000002 }, flows: Map.of_pairs(flows) })
+    == :day(Day { feed: Feed { scale: 1.5, silt: 0.000002 }, flows: Map.of_pairs(flows) }, none)
 }
 
 const analysis = "scale=0.04 silt=0.02 biofilm=0.01"
@@ -50,9 +50,10 @@ test "a shared day is read as the flows line that lists its parts, in the same o
     ("20 flows shared", "flows=10 shared=10"),
     ("2 2 A=1", "2=1 A=1=1"),
   )
-  :day(day) = event_of("day {analysis} shared {metered}") else panic("it's a day")
-  :day(expected) = event_of("day {analysis} flows {listed}") else panic("it's a day")
+  :day(day, reading) = event_of("day {analysis} shared {metered}") else panic("it's a day")
+  :day(expected, _) = event_of("day {analysis} flows {listed}") else panic("it's a day")
   expect day == expected and day.flows.keys() == expected.flows.keys()
+  expect reading is some(word) and word == metered.cut(' ').0
 }
 
 test "a cleaning" {

@@ -12,7 +12,7 @@ import ./history {
   may_follow, names_only, train_after,
 }
 import ./ledger { Ledger, Refusal }
-import ./wording { lacks_reading, words_of }
+import ./wording { first_vessel_is_misread, lacks_reading, words_of }
 
 // Where a log ends up. `limits` is none if no limit is left, and `last_date` if it had no events.
 pub data Season { ledger: Ledger, limits: Limits? = none, last_date: Date? = none }
@@ -23,6 +23,7 @@ pub type Problem =
   | stray_line_break(Char)
   | syntax(SyntaxError)
   | out_of_order(date: Date, previous: Date)
+  | reading_or_name(Text)  // The word after `shared` could be meant as either.
   | refused(Refusal)
 
 Problem is Shown {
@@ -36,6 +37,10 @@ Problem is Shown {
       }
       :syntax(error) => "{error}"
       :out_of_order(date, previous) => "{date} is earlier than the event before it, on {previous}"
+      :reading_or_name(word) => {
+        advice = "a true reading can be written another way, such as 600.0 for 600"
+        "\"{word}\" names a vessel, so the reading may be missing; {advice}"
+      }
       :refused(refusal) => "{refusal}"
     }
   }
@@ -142,7 +147,7 @@ pub fn replay(log: [u8]) -> Season {
 
   // A log is refused exactly when it has a mistake, and the first one's line is named.
   claim if succeeds {
-    every at in 0..lines.size { is_valid(lines, at) }
+    every at in 0..lines.size { read_line(lines[at]) returns _ and is_valid(lines, at) }
   }
 
   claim if fails LogError { line_number, .. } {
@@ -157,7 +162,7 @@ pub fn replay(log: [u8]) -> Season {
   var season = Season { ledger: Ledger() }
   for index, line in lines_of(log) {
     invariant season.results_from(entries_on(lines[..index]))
-    invariant every at in 0..index { is_valid(lines, at) }
+    invariant every at in 0..index { read_line(lines[at]) returns _ and is_valid(lines, at) }
 
     proof total_is_known(season, entries_on(lines[..index]))
     _ = season.apply_line(line) catch problem { fail LogError { line_number: index + 1, problem } }
@@ -166,18 +171,35 @@ pub fn replay(log: [u8]) -> Season {
   season
 }
 
-// A forgotten reading never passes for a smaller flow, whatever the vessels are called. `slipped`
-// is `log` as far as the line at this index, which has lost its reading.
-pub proof fn forgotten_reading_is_refused(log: [u8], slipped: [u8], at: Int) {
-  spec lines = lines_of(log)
-  spec slips = lines_of(slipped)
-
-  require 0 <= at < lines.size, at < slips.size, slips[..at] == lines[..at]
-  require lines[at].utf8() is some(line)
+// Whether `slips` is the same as `lines` up to this index, where a line has lost its reading.
+spec fn is_slip_at(lines: [[u8]], slips: [[u8]], at: Int) -> Bool {
+  0 <= at < min(lines.size, slips.size)
+    and slips[..at] == lines[..at]
+    and lines[at].utf8() is some(line)
     and slips[at].utf8() is some(slip)
     and lacks_reading(words_of(slip), words_of(line))
+}
+
+// A forgotten reading never passes for another flow, whatever the vessels are called.
+pub proof fn forgotten_reading_is_refused(log: [u8], slipped: [u8], at: Int) {
+  require is_slip_at(lines_of(log), lines_of(slipped), at)
 
   claim if replay(log) returns _ { not (replay(slipped) returns _) }
+
+  slip_is_invalid(lines_of(log), lines_of(slipped), at)
+}
+
+proof fn slip_is_invalid(lines: [[u8]], slips: [[u8]], at: Int) {
+  require is_slip_at(lines, slips, at)
+
+  claim not (is_valid(lines, at) and is_valid(slips, at))
+
+  if lines[at].utf8() is some(line)
+      and slips[at].utf8() is some(slip)
+      and read_line(lines[at]) returns some(meant)
+      and read_line(slips[at]) returns some(misread) {
+    first_vessel_is_misread(words_of(line), meant, words_of(slip), misread)
+  }
 }
 
 // Unicode's line breaks: line feed, vertical tab, form feed, carriage return, next line, and the
@@ -211,15 +233,30 @@ internal fn Season.apply_line(edit self, line: [u8]) -> Entry? {
   // The report's date never goes backward.
   claim if old @last_date is some(was) { @last_date is some(now) and was <= now }
 
-  entry = try read_line(line)
+  parsed = read_line(line) catch problem {
+    if problem is :syntax(:only_reading(word)) { @check_reading(word) }
+    fail problem
+  }
+
+  entry = try parsed
 
   // A cleaning takes a fraction of what's there by then, so the order of events matters.
   if entry is :event(date, _) and @last_date is some(previous) and date < previous {
     fail Problem.out_of_order(date, previous)
   }
 
+  // No vessel is named twice, so a word that the line goes on to name can only be the reading.
+  if entry is :event(_, :day(day, some(reading))) and not day.flows.has(reading) {
+    @check_reading(reading)
+  }
+
   @apply(entry) catch refusal { fail Problem.refused(refusal) }
   entry
+}
+
+// If a reading is left out, a vessel that has a number for its name would be read in its place.
+fn Season.check_reading(self, word: Str) {
+  if @ledger.vessels.has(word) { fail Problem.reading_or_name(word) }
 }
 
 pub spec fn Season.is_due(self, name: Text) -> Bool {
@@ -342,7 +379,7 @@ fn record(edit ledger: Ledger, event: Event) {
   }
 
   _ = match event {
-    :day(day) => ledger.record_day(day)
+    :day(day, _) => ledger.record_day(day)
     :clean(cleaning) => ledger.clean(cleaning)
     :swap(name) => ledger.swap_vessel(name)
   }

@@ -91,13 +91,16 @@ proof fn parts_add_up(flows: Map<Text, Flow>, least: Int, left_over: Int, count:
 spec fn analysis_end(words: [Str]) -> Int? { words.find_where(word => not word.has('=')) }
 
 // The word that follows the analysis chooses the form.
-pub spec fn says_day(words: [Str], day: Day) -> Bool {
+pub spec fn says_day(words: [Str], day: Day, reading: Text?) -> Bool {
   analysis_end(words) is some(at)
     and says_feed(words[..at], day.feed)
     and if words[at] == "flows" {
-      says_flows(words[at + 1..], day.flows)
+      says_flows(words[at + 1..], day.flows) and reading is none
     } else {
-      words[at] == "shared" and says_shared(words[at + 1..], day.flows)
+      words[at] == "shared"
+        and says_shared(words[at + 1..], day.flows)
+        and reading is some(word)
+        and word == words[at + 1]
     }
 }
 
@@ -105,11 +108,34 @@ pub spec fn says_day(words: [Str], day: Day) -> Bool {
 pub spec fn lacks_reading(slip: [Str], line: [Str]) -> Bool {
   line.size > 2
     and line[0] != "vessels"
+    and line[0] != "limits"
     and line[1] == "day"
     and analysis_end(line[2..]) is some(at)
     and line[2 + at] == "shared"
     and line.size > 3 + at
     and slip == line[..3 + at] + line[4 + at..]
+}
+
+// If a line that has lost its reading can still be read, its first vessel is taken for the reading.
+pub proof fn first_vessel_is_misread(line: [Str], meant: Entry, slip: [Str], misread: Entry) {
+  require lacks_reading(slip, line), says_entry(line, meant), says_entry(slip, misread)
+
+  claim meant is :event(_, :day(meant_day, _))
+    and misread is :event(_, :day(day, some(reading)))
+    and meant_day.flows.has(reading)
+    and not day.flows.has(reading)
+
+  if analysis_end(line[2..]) is some(at) {
+    prove slip[0] == line[0] and slip[1] == "day" and slip[2 + at] == "shared"
+    prove every i in 0..=at { slip[2..][i] == line[2..][i] }
+    prove analysis_end(slip[2..]) == at
+    if meant is :event(_, :day(meant_day, _)) and misread is :event(_, :day(day, some(reading))) {
+      prove says_shared(line[3 + at..], meant_day.flows)
+      prove says_shared(slip[3 + at..], day.flows)
+      prove reading == meant_day.flows.keys()[0]
+      prove every i, name in day.flows.keys() { name == meant_day.flows.keys()[i + 1] }
+    }
+  }
 }
 
 pub spec fn says_names(words: [Str], names: [Text]) -> Bool {
@@ -152,7 +178,7 @@ pub spec fn says_cleaning(words: [Str], cleaning: Cleaning) -> Bool {
 
 pub spec fn says_event(words: [Str], event: Event) -> Bool {
   words.size > 0 and match event {
-    :day(day) => words[0] == "day" and says_day(words[1..], day)
+    :day(day, reading) => words[0] == "day" and says_day(words[1..], day, reading)
     :clean(cleaning) => words[0] == "clean" and says_cleaning(words[1..], cleaning)
     :swap(name) => words[0] == "swap" and says_names(words[1..], [name])
   }

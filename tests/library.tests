@@ -67,6 +67,6 @@ test "another project can replay and plan a log with a shared flow" {
 
 test "another project's log is refused if a reading was forgotten" {
   log = "vessels 1 2 3\nlimits scale=8000\n2027-01-01 day scale=1 silt=0 biofilm=0 shared 1 2 3"
-  expect foulant.replay(log) fails LogError { line_number: 3, .. }
-  expect foulant.plan(log, 7) fails LogError { line_number: 3, .. }
+  expect foulant.replay(log) fails LogError { line_number: 3, problem: :reading_or_name("1") }
+  expect foulant.plan(log, 7) fails LogError { line_number: 3, problem: :reading_or_name("1") }
 }
