@@ -143,4 +143,4 @@ Only tested:
 - The order of a plan's vessels and of the limits beside each, its wording, and that 14 is the default for `--recent`.
 - The command's reading of its options and its input, its printing and its exit codes.
 
-The tests compare generated seasons' reports and plans with a plain model's after each step. Those have up to four vessels that are added at any time, changing dates, limits that are set and removed, flows in any order, shared readings, and mistakes. A script runs 3,650 days of 300 vessels through the built command, and compares every line of the report. It does the same for the longest plan, from 3,361 dates, and checks that 3,360 `shared` lines give the same report and plan as their parts do. No rule rests on a check at run time.
+The tests compare generated seasons' reports and plans with a plain model's after each step. Those have up to five vessels that are added at any time, one with a number for its name, changing dates, limits that are set and removed, flows in any order, shared readings, and mistakes. A script runs 3,650 days of 300 vessels through the built command, and compares every line of the report. It does the same for the longest plan, from 3,361 dates, and checks that 3,360 `shared` lines give the same report and plan as their parts do. No rule rests on a check at run time.

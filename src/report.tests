@@ -7,7 +7,7 @@ import ./season { replay }
 import ./trends { replay_trends }
 
 type Index = Int where 0 <= it <= 2  // Of a kind or a chemistry.
-type Vessel = Int where 0 <= it <= 3
+type Vessel = Int where 0 <= it <= 4
 type Liters = Int where 0 <= it <= 500_000
 type NanogramsPerLiter = Int where 0 <= it <= 2_000_000
 type Hundredths = Int where 0 <= it <= 10_000  // Of a percent.
@@ -25,7 +25,8 @@ type Step =
   | add(vessels: List<Vessel>)
   | limits([Setting; 4])
 
-const vessel_names: List<Text> = ["B", "A10", "b", "A2"]
+// The last name is also how a reading of 0 is written.
+const vessel_names: List<Text> = ["B", "A10", "b", "A2", "0e-3"]
 const kind_names: List<Text> = ["scale", "silt", "biofilm"]
 const measure_names: List<Text> = ["scale", "silt", "biofilm", "combined"]
 const chemistry_names: List<Text> = ["acid", "alkaline", "biocide"]  // In their targets' order.
@@ -139,11 +140,18 @@ data Share { vessel: Vessel, date: Date, liters: Liters, gain: List<Int> }
 data Model {
   log: Text = "",
   train: List<Vessel> = [],
-  masses: [[Int; 3]; 4] = [[0; 3]; 4],
+  masses: [[Int; 3]; 5] = [[0; 3]; 5],
   limits: [SmallLimit?; 4] = [none; 4],
   date: Date? = none,
   shares: List<Share> = [],
-  due_since: [Date?; 4] = [none; 4],
+  due_since: [Date?; 5] = [none; 5],
+}
+
+// The step's reading, if it's written like a vessel of the train that the step doesn't name.
+fn Model.doubtful_reading(self, step: Step) -> Text? {
+  :shared_day(_, reading, named) = step else return none
+  vessel = try @train.first_where(each => vessel_names[each] == decimal(reading, 3))
+  if named.has(vessel) { none } else { vessel_names[vessel] }
 }
 
 fn Model.write(edit self, step: Step, date: Date) {
@@ -152,7 +160,12 @@ fn Model.write(edit self, step: Step, date: Date) {
     return
   }
 
-  @log += step.line(date)
+  @log += if @doubtful_reading(step) is some(word) {
+    step.line(date).replace("shared {word}", "shared 0{word}")
+  } else {
+    step.line(date)
+  }
+
   if step is :add(_) { @train += step.named() }
   if step is :limits(settings) {
     for i, setting in settings {
@@ -362,6 +375,11 @@ test "logging a cleaning or a swap never brings a due date forward" (
 fn Model.mistake(self, step: Step, date: Date) -> Text? {
   if step.is_event() and @date is some(previous) and date < previous {
     return "{date} is earlier than the event before it, on {previous}"
+  }
+
+  if @doubtful_reading(step) is some(word) {
+    advice = "a true reading can be written another way, such as 600.0 for 600"
+    return "\"{word}\" names a vessel, so the reading may be missing; {advice}"
   }
 
   if step is :add(_) {
