@@ -639,3 +639,14 @@ test "a reading may be the name of a vessel that's added later" with scenarios {
   log = "vessels A B # area=37\nlimits scale=8000\n{metered_day} 600 A B\nvessels 600\n"
   expect_output("", log, stdout)
 }
+
+test "a line that's joined onto a vessels line is refused, and isn't lost" with scenarios {
+  day = "2027-01-04 day scale=0.04 silt=0.02 biofilm=0.01"
+  (log, line_number, word) = each(
+    ("vessels A\nlimits scale=8000\nvessels B {day} flows A=300\n", 3, "scale=0.04"),
+    ("vessels A Blimits scale=8000 silt=9000\n{day} flows A=300\n", 1, "scale=8000"),
+    ("limits scale=8000\nvessels A {day} shared 300 A\n", 2, "scale=0.04"),
+  )
+  advice = "a name can't hold =, so two lines may have been joined"
+  expect_refusal(log, "line {line_number}: found \"{word}\", but {advice}")
+}

@@ -70,3 +70,13 @@ test "another project's log is refused if a reading was forgotten" {
   expect foulant.replay(log) fails LogError { line_number: 3, problem: :reading_or_name("1") }
   expect foulant.plan(log, 7) fails LogError { line_number: 3, problem: :reading_or_name("1") }
 }
+
+test "a name with = is refused in a log, though a ledger takes any name" {
+  log = "vessels A\nvessels B limits scale=8000"
+  expect foulant.replay(log) fails LogError { line_number: 2, .. }
+  expect foulant.plan(log, 7) fails LogError { line_number: 2, .. }
+
+  var ledger = Ledger()
+  ledger.add_vessel("scale=8000")
+  expect ledger.vessels.keys() == ["scale=8000"]
+}
