@@ -445,6 +445,30 @@ test "a line break that isn't a line feed is refused, and never hides what follo
   }
 }
 
+test "a day or a limit that's joined onto any other line is refused, and never lost" (
+  above: List<(Step, DaysLater)>,
+  joined: Step,
+) {
+  if not joined.can_be_written() or joined is :clean(_, _, _, _) | :swap(_) | :add(_) { return }
+
+  // A comment would take the rest of its line.
+  log = "vessels C\n{log_of(above).replace("# nothing happened\n", "")}"
+  next_line = joined.line(Model {}.date_in(0))
+  var upper = ""
+  for index, line in log.lines() {
+    for gap in ["", " "] {
+      _ = replay("{upper}{line}{gap}{next_line}") catch e {
+        expect e.line_number == index + 1
+        continue
+      }
+
+      panic("the log was accepted")
+    }
+
+    upper += "{line}\n"
+  }
+}
+
 test "a season reads the same with any kind of space" (steps: List<(Step, DaysLater)>) {
   log = log_of(steps).replace("\n", " # a note\n")
   expected = replay(log)

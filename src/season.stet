@@ -159,6 +159,11 @@ pub fn replay(log: [u8]) -> Season {
   // A log that a power cut has left partly zeroed never passes for a whole one.
   claim if log.has(0) { fails }
 
+  // A word of a day's analysis, a flow or a limit never ends up as a vessel.
+  claim if succeeds {
+    every name in result.ledger.vessels.keys() { not name.has('=') }
+  }
+
   var season = Season { ledger: Ledger() }
   for index, line in lines_of(log) {
     invariant season.results_from(entries_on(lines[..index]))
