@@ -20,8 +20,10 @@
 14. Asking for a plan changes neither the report nor which logs are accepted.
 15. A `shared` line's parts add up to exactly its reading, and no two differ by more than a liter. It counts like a `flows` line that lists them in the same order.
 16. A vessel that a `shared` line doesn't name gains nothing from it.
-17. A log with no `shared` line gives the report and plan that it gave before that form was added, even if it has a vessel called `shared`.
+17. A log with no `shared` line, if it's still accepted, gives the report and plan that it gave before that form was added, even if it has a vessel called `shared`.
 18. Taking the reading out of a `shared` line that's accepted always gives a log that's refused.
+19. No vessel in a log that's accepted has `=` in its name.
+20. The refusals behind rules 18 and 19 change no report or plan of a log that's still accepted.
 
 ## Other rules that a user would notice
 - A feed analysis says how many mg of each kind a liter of feed *leaves behind*, and the day's estimate is that times the flow. So a lab's raw concentration has to be scaled by the part that sticks before it's logged.

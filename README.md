@@ -48,7 +48,7 @@ A vessel's pace is what it gained on the last 14 dates on which it was fed, or o
 
 | Line | Meaning |
 |-|-|
-| `vessels A1 A2 A3` | Adds clean vessels. A name is one word. |
+| `vessels A1 A2 A3` | Adds clean vessels. A name is one word, with no `=` in it. |
 | `limits scale=20000 combined=45000` | A vessel is due once it holds this many mg. Give any of `scale`, `silt`, `biofilm` and `combined`. A limit that the line doesn't name stays as it was. |
 | `limits scale=none` | Removes that limit, if it's set. |
 | `2027-01-04 day scale=0.04 silt=0.02 biofilm=0.01 flows A1=210 A2=180.5` | A filtration day: the mg of each kind that a liter of feed leaves behind (up to 6 decimals), and the cubic meters fed to each vessel (up to 3). A vessel that's left out was offline. |
@@ -58,12 +58,15 @@ A vessel's pace is what it gained on the last 14 dates on which it was fed, or o
 
 Dates can't go backward. A word that starts with `#` begins a comment, so a name can't start with one, though `PV#2` is fine. If that word has a digit straight after its `#`, as `#2` does, and isn't the line's first, it could be meant as a name, and the line is refused. Write `# 2` for a comment.
 
+A `vessels` line is refused if any of its names holds `=`, since a `day` or `limits` line may have been joined onto it. A comment may hold one.
+
 A `shared` line is refused if its reading is, letter for letter, the name of a vessel that's in the train by then, unless the line goes on to name that vessel. With vessels 101, 102 and 103, `shared 101 102 103` may have lost its reading. If 101 is the true reading, write it another way, as in `shared 101.0 102 103`. `shared 101 101 102 103` is fine as it is.
 
 A line that holds a zero byte is refused, even in a comment, since a power cut can leave zeros where events were.
 
 Watch for these, which give no error:
 - **A log that's cut off, or appended to in the middle of a line, may be misread.** One that's cut off in `A3=220` is read as `A3=22`, a `shared` line that loses its last names gives their flow to the others, and an event that's appended to an unfinished comment is lost.
+- **A line with no `=` that's joined onto a `vessels` line may go unnoticed.** The words of a cleaning or a swap become vessels.
 - **A day that's pasted twice counts twice.**
 - **Rounding can move a vessel by up to 1 mg of each kind for each `day` line.** Two that each gain 0.4 mg a day end a year with 0 and 365 mg, and not 146 each. A `shared` line can also move it by up to what one liter leaves behind.
 
@@ -92,7 +95,7 @@ fn main() {
 }
 ```
 
-`swap_vessel(name)` replaces a vessel, and `vessels` and `total` hold the estimates.
+`swap_vessel(name)` replaces a vessel, and `vessels` and `total` hold the estimates. `add_vessel` takes any name, even one that a log can't have.
 
 `foulant.plan(log, 30)`, or `foulant.plan(log, 30, recent: 7)`, gives the command's plan as a `Plan`, or none if there's no limit or no event. Its `vessels` are in the printed order, each with a `name`, a `forecast` and `last_fed`.
 

@@ -25,6 +25,7 @@ pub type SyntaxError =
   | repeated(Text)
   | only_reading(Text)     // A `shared` line that ends at this word, where a vessel should follow.
   | name_or_comment(Text)  // A word such as #2, which could be meant as either.
+  | equals_in_name(Text)   // A word such as scale=0.04 on a `vessels` line.
 
 SyntaxError is Shown {
   fn text(self) -> Text {
@@ -36,6 +37,9 @@ SyntaxError is Shown {
       :name_or_comment(word) => {
         advice = "a name can't start with #, and a comment here needs a space after the #"
         "found \"{word}\", but {advice}"
+      }
+      :equals_in_name(word) => {
+        "found \"{word}\", but a name can't hold =, so two lines may have been joined"
       }
     }
   }
@@ -72,7 +76,7 @@ pub fn parse_entry(line: Str) -> Entry? {
 
   (first, rest) = (words[0], words[1..comment_at])
   match first {
-    "vessels" => :vessels(parse_names(rest).keys())
+    "vessels" => :vessels(parse_vessels(rest))
     "limits" => :limits(parse_limits(rest))
     else => {
       date = Date.parse(first)
@@ -80,6 +84,15 @@ pub fn parse_entry(line: Str) -> Entry? {
       :event(date, parse_event(rest))
     }
   }
+}
+
+// Every day and limit holds an =, so one whose line was joined onto this one can't pass for names.
+fn parse_vessels(words: [Str]) -> List<Text> {
+  if words.first_where(word => word.has('=')) is some(word) {
+    fail SyntaxError.equals_in_name(word)
+  }
+
+  parse_names(words).keys()
 }
 
 fn parse_event(words: [Str]) -> Event {

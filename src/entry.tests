@@ -21,6 +21,13 @@ test "a comment starts at a word, so a name may have a # inside it" {
   expect parse_entry("vessels PV#1\tPV#2 # the first stage\r") == :vessels(["PV#1", "PV#2"])
 }
 
+test "a name can't hold =, though a comment may" {
+  name = each("=", "=A", "A=", "A=1=2")
+  expect error_of("vessels A {name} B=1")
+    == "found \"{name}\", but a name can't hold =, so two lines may have been joined"
+  expect parse_entry("vessels A # {name}") == :vessels(["A"])
+}
+
 test "a no-break space separates words, and is never part of a name" {
   expect parse_entry("vessels A1 A2\u{a0}# first stage") == :vessels(["A1", "A2"])
   expect parse_entry("vessels A1\u{a0}A2") == :vessels(["A1", "A2"])

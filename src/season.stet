@@ -168,6 +168,7 @@ pub fn replay(log: [u8]) -> Season {
   for index, line in lines_of(log) {
     invariant season.results_from(entries_on(lines[..index]))
     invariant every at in 0..index { read_line(lines[at]) returns _ and is_valid(lines, at) }
+    invariant every name in season.ledger.vessels.keys() { not name.has('=') }
 
     proof total_is_known(season, entries_on(lines[..index]))
     _ = season.apply_line(line) catch problem { fail LogError { line_number: index + 1, problem } }

@@ -186,7 +186,9 @@ pub spec fn says_event(words: [Str], event: Event) -> Bool {
 
 pub spec fn says_entry(words: [Str], entry: Entry) -> Bool {
   words.size > 0 and match entry {
-    :vessels(names) => words[0] == "vessels" and says_names(words[1..], names)
+    :vessels(names) => words[0] == "vessels"
+      and says_names(words[1..], names)
+      and every name in names { not name.has('=') }
     :limits(changes) => words[0] == "limits" and says_limits(words[1..], changes)
     :event(date, event) => Date.parse(words[0]) == date and says_event(words[1..], event)
   }

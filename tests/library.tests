@@ -73,7 +73,11 @@ test "another project's log is refused if a reading was forgotten" {
 
 test "a name with = is refused in a log, though a ledger takes any name" {
   log = "vessels A\nvessels B limits scale=8000"
-  expect foulant.replay(log) fails LogError { line_number: 2, .. }
+  expect foulant.replay(log) fails LogError {
+    line_number: 2,
+    problem: :syntax(:equals_in_name("scale=8000")),
+  }
+
   expect foulant.plan(log, 7) fails LogError { line_number: 2, .. }
 
   var ledger = Ledger()
