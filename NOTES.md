@@ -1,7 +1,7 @@
 # Notes
 
 ## Open questions about the spec
-- Who should get the liters that are left over when a `shared` reading doesn't divide evenly? The ticket asks for equal parts, to the liter, and rounding each part alone would lose or invent flow, against rule 4. For now, the vessels that are named first get one more liter each, so `shared 100 A B C` is `flows A=33.334 B=33.333 C=33.333`.
+None.
 
 ## Rules that must always hold
 1. No vessel's deposit of any kind ever goes below zero.
@@ -18,7 +18,7 @@
 12. Logging a cleaning or a swap never brings a vessel's due date forward.
 13. The plan says `due since` of exactly the vessels that the report calls due.
 14. Asking for a plan changes neither the report nor which logs are accepted.
-15. A `shared` line's parts add up to exactly its reading, and no two differ by more than a liter. It counts like a `flows` line that lists them in the same order.
+15. A `shared` line's parts add up to exactly its reading, and no two differ by more than a liter. The spare liters go to the vessels that are named first. It counts like a `flows` line that lists them in the same order.
 16. A vessel that a `shared` line doesn't name gains nothing from it.
 17. A log with no `shared` line, if it's still accepted, gives the report and plan that it gave before that form was added, even if it has a vessel called `shared`.
 18. Taking the reading out of a `shared` line that's accepted always gives a log that's refused.

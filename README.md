@@ -42,7 +42,7 @@ A line ends with `(last fed DATE)` if that was before the report's date.
 
 A vessel's pace is what it gained on the last 14 dates on which it was fed, or on all of them if there are fewer, divided by their number. `--recent N`, from 1 to 365, changes the 14. Several `day` lines on one date count as one date, and cleanings and swaps leave the pace alone.
 
-**A forecast is early for a plant that rests on some days,** since it adds the pace on every calendar day. **It's late if fouling speeds up.**
+**A forecast is early for a plant that rests on some days,** since it adds the pace on every calendar day. **It's late if fouling speeds up.** A date with only a trickle of flow counts fully toward a pace, and so puts a forecast off too.
 
 ## The log
 
@@ -67,7 +67,10 @@ A line that holds a zero byte is refused, even in a comment, since a power cut c
 Watch for these, which give no error:
 - **A log that's cut off, or appended to in the middle of a line, may be misread.** One that's cut off in `A3=220` is read as `A3=22`, a `shared` line that loses its last names gives their flow to the others, and an event that's appended to an unfinished comment is lost.
 - **A line with no `=` that's joined onto a `vessels` line may go unnoticed.** The words of a cleaning or a swap become vessels.
-- **A day that's pasted twice counts twice.**
+- **A day or a cleaning that's pasted twice counts twice.** The extra cleaning can take a vessel off the due list.
+- **A comment takes the rest of its line,** so `A1 #A2 A3` drops A3 too.
+- **A limit applies to every vessel, wherever its line is,** and not just to those of the `vessels` line above it.
+- **Mend a mistyped limit in place.** Putting it right on a later line can restart `due since`.
 - **Rounding can move a vessel by up to 1 mg of each kind for each `day` line.** Two that each gain 0.4 mg a day end a year with 0 and 365 mg, and not 146 each. A `shared` line can also move it by up to what one liter leaves behind.
 
 ## The library
@@ -95,6 +98,8 @@ fn main() {
 }
 ```
 
+**If a vessel is listed twice in `flows`, this example keeps only its last flow,** since `Map.of_pairs` drops the others.
+
 `swap_vessel(name)` replaces a vessel, and `vessels` and `total` hold the estimates. `add_vessel` takes any name, even one that a log can't have.
 
 `foulant.plan(log, 30)`, or `foulant.plan(log, 30, recent: 7)`, gives the command's plan as a `Plan`, or none if there's no limit or no event. Its `vessels` are in the printed order, each with a `name`, a `forecast` and `last_fed`.
@@ -117,8 +122,10 @@ Proved of a replay, for every log, though it's only tested that a well-formed li
 - A `day` line's form is chosen by the word that follows its analysis, whatever its vessels are called.
 - A `shared` line's parts add up to exactly its reading, and no two differ by more than a liter, with the larger ones first. A vessel that it doesn't name isn't fed by it, and gains nothing.
 - The result is that of applying each line once, in the log's order. That covers the vessels, every milligram in each, each limit and the last event's date.
-- A log is refused exactly when a line can't be read, adds a vessel that's already there, goes back in time, or has an event that the ledger refuses. The error has the first such line's number.
+- A log is refused exactly when a line can't be read, adds a vessel that's already there, goes back in time, has a reading that names a vessel of the train which the line doesn't go on to name, or has an event that the ledger refuses. The error has the first such line's number.
 - A log that holds a zero byte is always refused.
+- Taking the reading out of any `shared` line of a log that's accepted gives a log that isn't.
+- No vessel in a log that's accepted has `=` in its name.
 - A limit stays in force until a later line names that same limit, and only `none` removes one.
 - A vessel that's due stays due until it's cleaned or swapped, or a limit that it has reached is raised or removed.
 - Neither the ledger nor the log's reader can panic.
@@ -140,6 +147,7 @@ Proved of a plan, for every log, up to the point where it's put into words:
 
 Only tested:
 - That a line with a repeat, a stray word or a line break inside it is refused.
+- That a `day` or `limits` line that's joined onto a line with no comment is refused.
 - That any kind of space separates words, and that a comment is accepted unless it starts like `#2`.
 - Which reason an error gives, and its wording.
 - Putting the report together: its headings, date and columns, and the names of the limits beside a due vessel.

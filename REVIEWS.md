@@ -1,5 +1,7 @@
 # Reviews
 
+The owner has settled every question below. The slips in 1 and 9 are now refused, and the rest stay as they're described. README.md has today's rules and warnings.
+
 ## 2027-01-07: the whole program, after `shared` was added
 
 **No bug was found.**
@@ -10,7 +12,7 @@
 - The library, from another project: README.md's example, refused days, and `replay` and `plan` of a `shared` log.
 - Large logs. Ten years of 2,000 vessels, 876,000 `day` lines, and 200,000 vessels each took under 4 s with the longest plan. With `--plan`, 20,000 `limits` lines over 20,000 vessels took 20 s, but no plant has such a log.
 
-### For the owner to decide
+### Questions for the owner, now settled
 Each of these follows README.md or NOTES.md, and exits with 0, but could leave a fouled vessel off the list. Below, DAY stands for `2027-01-04 day scale=0.04 silt=0.02 biofilm=0.01`, and the log has `limits scale=8000` unless another is given.
 
 1. **Should a forgotten reading be caught when vessels are named by numbers?** With vessels 101, 102 and 103, `DAY shared 600 101 102 103` makes all three due. `DAY shared 101 102 103` gives them 0, 2020 and 2020 mg of scale, and "No vessel is due for cleaning." The ticket wants a missing reading refused, but this is also a valid line for 101 cubic meters. Names such as `1.1` and `1E1` do the same, and README.md's warning doesn't suggest the second.
@@ -21,7 +23,7 @@ Each of these follows README.md or NOTES.md, and exits with 0, but could leave a
 6. **Should a date far in the future be refused?** With `limits scale=20000` and 200 cubic meters shared by A and B on January 1, 2 and 3, A is `due on 2027-01-05`. Adding `2072-01-04 swap B`, a slip for 2027, makes that `due on 2072-01-06`.
 7. **Should rounding be carried from day to day?** A year of `biofilm=0.000004 shared 200 A B` gives A 0 mg and B 365 mg, where each should have 146. With `limits biofilm=100`, A is `not due by 2037-12-28`. This matters only where a vessel gains a few mg a line or less.
 
-The question at the top of NOTES.md, on who gets the liters that are left over, moves at most a liter a line, and did no harm in these trials.
+The question that NOTES.md had, on who gets the liters that are left over, moves at most a liter a line, and did no harm in these trials.
 
 ## 2027-01-07: a second review, of what the first didn't try
 
@@ -36,7 +38,7 @@ The question at the top of NOTES.md, on who gets the liters that are left over, 
 - The library, from another project: empty days and cleanings, odd names, a copied ledger, refused events, and adding a day to a replayed season.
 - Speed: 100,000 tied vessels in a plan, 10 MB of zeros in a number, daily changes of limit for ten years, and two million library calls. Each took about a second or less.
 
-### For the owner to decide
+### Questions for the owner, now settled
 These go on from the seven above, with the same DAY, and give no error either.
 
 8. **Should README.md warn that a limit applies to every vessel, wherever its line is?** After `vessels A`, `limits scale=8000` and `DAY flows A=300`, A is due. Someone who then adds a second stage, or pastes in another train's log, with `vessels B` and `limits scale=20000`, raises A's limit too, and gets "No vessel is due for cleaning."
