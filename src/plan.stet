@@ -182,7 +182,6 @@ pub proof fn relief_never_hastens(before: Trends, relief: Entry, after: Trends, 
       }
     } by {
       relief_only_helps(before, relief, after, was.name)
-      run_is_known(before, was.name)
       if was.name == now.name and now.forecast is :due_on(date, reached) {
         spec wait = date.day_number() - new_plan.as_of.day_number()
         prove will_reach(after.entries, was.name, after.recent, reached[0], wait)

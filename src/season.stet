@@ -346,8 +346,10 @@ fn Season.apply(edit self, entry: Entry) {
     :vessels(names) => for at, name in names {
       invariant @ledger.vessels.keys() == train + names[..at]
 
-      // Every name so far was new, and adding it changed no deposit.
+      // Every name so far was new.
       invariant are_new(names[..at], train)
+
+      // Adding them changed no deposit.
       invariant every each: Text {
         every kind: Kind { @ledger.held(each, kind) == before.ledger.held(each, kind) }
       }
