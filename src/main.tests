@@ -650,3 +650,25 @@ test "a line that's joined onto a vessels line is refused, and isn't lost" with 
   advice = "a name can't hold =, so two lines may have been joined"
   expect_refusal(log, "line {line_number}: found \"{word}\", but {advice}")
 }
+
+test "a cleaning that's pasted twice counts twice" with scenarios {
+  log = """
+    vessels A1
+    limits scale=8000
+    2027-01-04 day scale=0.04 silt=0.02 biofilm=0.01 flows A1=1000
+    2027-01-05 clean acid 50% scale A1
+    2027-01-05 clean acid 50% scale A1
+
+    """
+  stdout = """
+    Estimated deposits in mg, as of 2027-01-05
+
+    vessel       scale   silt  biofilm  combined
+    A1            2500  20000    10000     32500
+    whole train   2500  20000    10000     32500
+
+    No vessel is due for cleaning.
+
+    """
+  expect_output("", log, stdout)
+}
