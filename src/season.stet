@@ -240,6 +240,7 @@ internal fn Season.apply_line(edit self, line: [u8]) -> Entry? {
   claim if old @last_date is some(was) { @last_date is some(now) and was <= now }
 
   parsed = read_line(line) catch problem {
+    // In `shared 101`, what was left out may be the reading, and not the vessel.
     if problem is :syntax(:only_reading(word)) { @check_reading(word) }
     fail problem
   }
