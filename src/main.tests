@@ -672,3 +672,165 @@ test "a cleaning that's pasted twice counts twice" with scenarios {
     """
   expect_output("", log, stdout)
 }
+
+test "a shared line's spare liter can make the first vessel that it names due" with scenarios {
+  log = """
+    vessels A B C
+    limits scale=33334
+    2027-01-04 day scale=1 silt=0 biofilm=0 shared 100 C A B
+
+    """
+  stdout = """
+    Estimated deposits in mg, as of 2027-01-04
+
+    vessel        scale  silt  biofilm  combined
+    A             33333     0        0     33333
+    B             33333     0        0     33333
+    C             33334     0        0     33334
+    whole train  100000     0        0    100000
+
+    Due for cleaning, with the limits reached:
+    C  scale
+
+    """
+  expect_output("", log, stdout)
+}
+
+test "a vessel whose part of a shared reading is 0 liters wasn't fed" with scenarios {
+  log = """
+    vessels A B C
+    limits scale=5
+    2027-01-04 day scale=1 silt=0 biofilm=0 shared 0.002 A B C
+
+    """
+  stdout = """
+    Estimated deposits in mg, as of 2027-01-04
+
+    vessel       scale  silt  biofilm  combined
+    A                1     0        0         1
+    B                1     0        0         1
+    C                0     0        0         0
+    whole train      2     0        0         2
+
+    No vessel is due for cleaning.
+
+    Plan to 2027-02-03, if each vessel runs every day:
+    A  due on 2027-01-08: scale
+    B  due on 2027-01-08: scale
+    C  never fed, so no forecast
+
+    """
+  expect_output("--plan 30", log, stdout)
+}
+
+test "the largest reading is divided exactly, though the combined masses pass an Int"
+    with scenarios {
+  log = """
+    vessels A B
+    limits combined=9223372036854775807
+    2027-01-04 day scale=1 silt=1 biofilm=0 shared 9223372036854775.807 A B
+
+    """
+  stdout = """
+    Estimated deposits in mg, as of 2027-01-04
+
+    vessel                     scale                 silt  biofilm              combined
+    A            4611686018427387904  4611686018427387904        0   9223372036854775808
+    B            4611686018427387903  4611686018427387903        0   9223372036854775806
+    whole train  9223372036854775807  9223372036854775807        0  18446744073709551614
+
+    Due for cleaning, with the limits reached:
+    A  combined
+
+    """
+  expect_output("", log, stdout)
+}
+
+test "the first mistake is the one that's named, and blank lines count" with scenarios {
+  log = """
+    vessels A
+    limits scale=8000
+    2027-01-05 day scale=0.04 silt=0.02 biofilm=0.01 flows A=100
+
+    # logged late
+    2027-01-04 clean acid 50% scale A
+    2027-01-06 swap Z
+
+    """
+  expect_refusal(log, "line 6: 2027-01-04 is earlier than the event before it, on 2027-01-05")
+}
+
+test "raising a limit and putting it back restarts only the vessels that fell under it"
+    with scenarios {
+  log = """
+    vessels A B
+    limits scale=8000
+    2027-01-04 day scale=0.04 silt=0.02 biofilm=0.01 flows A=300 B=600
+    2027-03-01 day scale=0.04 silt=0.02 biofilm=0.01 flows A=10 B=10
+    limits scale=20000
+    limits scale=8000
+
+    """
+  stdout = """
+    Estimated deposits in mg, as of 2027-03-01
+
+    vessel       scale   silt  biofilm  combined
+    A            12400   6200     3100     21700
+    B            24400  12200     6100     42700
+    whole train  36800  18400     9200     64400
+
+    Due for cleaning, with the limits reached:
+    A  scale
+    B  scale
+
+    Plan to 2027-03-31, if each vessel runs every day:
+    B  due since 2027-01-04: scale
+    A  due since 2027-03-01: scale
+
+    """
+  expect_output("--plan 30", log, stdout)
+}
+
+test "a plan ends on 9999-12-31, and a vessel may be due on that day" with scenarios {
+  log = """
+    vessels A B
+    limits scale=12000
+    9999-12-29 day scale=0.04 silt=0.02 biofilm=0.01 flows A=100 B=99
+
+    """
+  stdout = """
+    Estimated deposits in mg, as of 9999-12-29
+
+    vessel       scale  silt  biofilm  combined
+    A             4000  2000     1000      7000
+    B             3960  1980      990      6930
+    whole train   7960  3980     1990     13930
+
+    No vessel is due for cleaning.
+
+    Plan to 9999-12-31, if each vessel runs every day:
+    A  due on 9999-12-31: scale
+    B  not due by 9999-12-31
+
+    """
+  expect_output("--plan 3650", log, stdout)
+}
+
+test "a log from Windows is read, though its last line has no line feed" with scenarios {
+  log = "\u{feff}vessels A B\r\nlimits silt=2000\r\n"
+    + "2027-01-04 day scale=0.04 silt=0.02 biofilm=0.01 flows A=200 B=200\r\n"
+    + "2027-01-05 clean alkaline 50% silt,biofilm A"
+  stdout = """
+    Estimated deposits in mg, as of 2027-01-05
+
+    vessel       scale  silt  biofilm  combined
+    A             8000  1000     1000     10000
+    B             8000  4000     2000     14000
+    whole train  16000  5000     3000     24000
+
+    Due for cleaning, with the limits reached:
+    B  silt
+
+    """
+  expect_output("", log, stdout)
+}

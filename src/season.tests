@@ -111,3 +111,17 @@ test "taking the reading out of a shared line that's accepted gets the log refus
     expect replay("vessels {train}\n{shared_day} {names}") fails LogError { line_number: 2, .. }
   }
 }
+
+test "a shared line with two mistakes is refused for the one that's checked first" {
+  (words, message) = each(
+    ("1", `"1" names a vessel, so the reading may be missing`),
+    ("600", "expected at least one vessel"),
+    ("1 2", "2027-01-01 is earlier than the event before it"),
+    ("1 2 2", `"2" is given twice`),
+  )
+  expect error_of("vessels 1 2\n2027-01-02 swap 1\n{shared_day} {words}")
+    .starts_with("line 3: {message}")
+  expect error_of("vessels 1 2\n{shared_day} 1 Z").starts_with(`line 2: "1" names a vessel`)
+  expect error_of("vessels 1 2\n2027-01-01 day scale=1 silt=0 shared 1")
+    == "line 2: expected biofilm in the feed analysis"
+}
