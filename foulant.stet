@@ -14,6 +14,7 @@ import ./src/filtration
 import ./src/ledger
 import ./src/pace
 import ./src/plan as planning
+import ./src/problem
 import ./src/season
 import ./src/trends
 
@@ -42,8 +43,8 @@ pub type Limit = due.Limit
 pub type Measure = due.Measure
 
 pub type Season = season.Season
-pub type LogError = season.LogError
-pub type Problem = season.Problem
+pub type LogError = problem.LogError
+pub type Problem = problem.Problem
 pub type SyntaxError = entry.SyntaxError
 
 pub type Plan = planning.Plan

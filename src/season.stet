@@ -3,77 +3,20 @@
 must not panic
 
 import time { Date }
-import unicode
 import ./deposit { Kind }
 import ./due { Limit, Limits, Measure }
-import ./entry { Entry, Event, SyntaxError, parse_entry }
+import ./entry { Entry, Event }
 import ./history {
   are_new, date_after, fits, limit_after, limit_after_entry, mass_after, mass_after_event,
   may_follow, names_only, train_after,
 }
-import ./ledger { Ledger, Refusal }
+import ./ledger { Ledger }
+import ./lines { lines_of, read_line }
+import ./problem { LogError, Problem }
 import ./wording { first_vessel_is_misread, lacks_reading, words_of }
 
 // Where a log ends up. `limits` is none if no limit is left, and `last_date` if it had no events.
 pub data Season { ledger: Ledger, limits: Limits? = none, last_date: Date? = none }
-
-pub type Problem =
-  | zero_byte
-  | not_utf8
-  | stray_line_break(Char)
-  | syntax(SyntaxError)
-  | out_of_order(date: Date, previous: Date)
-  | reading_or_name(Text)  // The word after `shared` could be meant as either.
-  | refused(Refusal)
-
-Problem is Shown {
-  fn text(self) -> Text {
-    match self {
-      :zero_byte => "the line has a zero byte in it, so the log may be damaged"
-      :not_utf8 => "the line isn't UTF-8"
-      :stray_line_break(c) => {
-        code = Int(c).hex(4).upper_ascii()
-        "the line has the line break U+{code} inside it, where a line feed should be"
-      }
-      :syntax(error) => "{error}"
-      :out_of_order(date, previous) => "{date} is earlier than the event before it, on {previous}"
-      :reading_or_name(word) => {
-        advice = "a true reading can be written another way, such as 600.0 for 600"
-        "\"{word}\" names a vessel, so the reading may be missing; {advice}"
-      }
-      :refused(refusal) => "{refusal}"
-    }
-  }
-}
-
-pub data LogError { line_number: Int, problem: Problem }
-
-LogError is Shown {
-  fn text(self) -> Text { "line {@line_number}: {@problem}" }
-}
-
-const byte_order_mark = "\u{feff}"
-
-internal fn lines_of(log: [u8]) -> List<[u8]> {
-  claim result == (log.strip_prefix("\u{feff}") else log).parts('\n')
-  claim if log.has(0) {
-    any line in result { line.has(0) }
-  }
-
-  proof zero_is_on_a_line(log.strip_prefix(byte_order_mark) else log)
-  (log.strip_prefix(byte_order_mark) else log).split('\n').list()
-}
-
-// Splitting a text into lines loses no zero byte.
-proof fn zero_is_on_a_line(text: [u8]) {
-  decreases text.size
-  claim if text.has(0) {
-    any line in text.parts('\n') { line.has(0) }
-  }
-
-  end = text.find_or_end('\n')
-  if end < text.size { zero_is_on_a_line(text[end + 1..]) }
-}
 
 // The entries on these lines, in order.
 internal spec fn entries_on(lines: [[u8]]) -> [Entry] {
@@ -206,32 +149,6 @@ proof fn slip_is_invalid(lines: [[u8]], slips: [[u8]], at: Int) {
       and read_line(slips[at]) returns some(misread) {
     first_vessel_is_misread(words_of(line), meant, words_of(slip), misread)
   }
-}
-
-// Unicode's line breaks: line feed, vertical tab, form feed, carriage return, next line, and the
-// line and paragraph separators.
-fn is_line_break(c: Char) -> Bool { c is '\n'..='\r' | '\u{85}' | '\u{2028}' | '\u{2029}' }
-
-// Returns none for a line that's blank, or only a comment.
-fn read_line(line: [u8]) -> Entry? {
-  claim if succeeds {
-    line.utf8() is some(text) and identical(result, parse_entry(text))
-  }
-
-  claim if line.has(0) { fails }
-
-  // A power cut can leave zeros in place of events. They may start in the middle of a character, so
-  // this comes before the test for UTF-8.
-  if line.has(0) { fail Problem.zero_byte }
-
-  text = line.utf8() else fail Problem.not_utf8
-
-  // An editor may show what follows it as a new line, which would be lost in a comment or a list.
-  if unicode.trim(text).chars.first_where(is_line_break) is some(c) {
-    fail Problem.stray_line_break(c)
-  }
-
-  parse_entry(text) catch error { fail Problem.syntax(error) }
 }
 
 // Returns the entry that it applied, or none if the line has none.

@@ -9,11 +9,11 @@ import ./deposit { Kind }
 import ./entry { Entry }
 import ./filtration { Day }
 import ./ledger { Ledger }
+import ./lines { lines_of }
 import ./pace { Feedings, RecentDates, most_lines }
 import ./plan_rules { Share, due_since_after, is_due_after, shares_after, shares_in }
-import ./season {
-  LogError, Season, entries_on, entries_settle_season, is_valid, lines_of, replay, total_is_known,
-}
+import ./problem { LogError }
+import ./season { Season, entries_on, entries_settle_season, is_valid, replay, total_is_known }
 
 // Each vessel that's due, with the date since which it has been due without a break.
 pub type DueSince = Map<Text, Date>
