@@ -15,6 +15,7 @@ import ./src/ledger
 import ./src/pace
 import ./src/plan as planning
 import ./src/problem
+import ./src/replay as replaying
 import ./src/season
 import ./src/trends
 
@@ -55,10 +56,10 @@ pub type RecentDates = pace.RecentDates
 
 // Replays a season's log, and stops at its first mistake.
 pub fn replay(log: [u8]) -> Season fails LogError {
-  claim succeeds == season.replay(log) returns _
-  claim if succeeds { identical(result, season.replay(log)) }
+  claim succeeds == replaying.replay(log) returns _
+  claim if succeeds { identical(result, replaying.replay(log)) }
 
-  season.replay(log)
+  replaying.replay(log)
 }
 
 // Replays a season's log, and says when each vessel will be due in the `days` after its last event.

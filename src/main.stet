@@ -7,8 +7,8 @@ import io
 import system
 import ./pace { RecentDates, default_recent }
 import ./plan { PlanDays, plan }
+import ./replay { replay }
 import ./report { plan_report, report }
-import ./season { replay }
 import ./trends { replay_trends }
 
 // Replays a season's log, and prints each vessel's estimated deposit and which vessels are due.

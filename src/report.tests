@@ -3,7 +3,7 @@
 import time { Date }
 import ./pace { RecentDates }
 import ./plan { PlanDays, plan }
-import ./season { replay }
+import ./replay { replay }
 import ./trends { replay_trends }
 
 type Index = Int where 0 <= it <= 2  // Of a kind or a chemistry.

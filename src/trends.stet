@@ -13,7 +13,8 @@ import ./lines { lines_of }
 import ./pace { Feedings, RecentDates, most_lines }
 import ./plan_rules { Share, due_since_after, is_due_after, shares_after, shares_in }
 import ./problem { LogError }
-import ./season { Season, entries_on, entries_settle_season, is_valid, replay, total_is_known }
+import ./replay { apply_line, entries_on, is_valid, replay }
+import ./season { Season, entries_settle_season, total_is_known }
 
 // Each vessel that's due, with the date since which it has been due without a break.
 pub type DueSince = Map<Text, Date>
@@ -101,7 +102,7 @@ pub fn replay_trends(log: [u8], recent: RecentDates) -> Trends {
     }
 
     proof total_is_known(season, entries)
-    applied = season.apply_line(line) catch problem {
+    applied = apply_line(edit season, line) catch problem {
       fail LogError { line_number: index + 1, problem }
     }
 

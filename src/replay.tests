@@ -1,4 +1,6 @@
+import time { Date }
 import ./deposit { Deposit }
+import ./due { Limits }
 
 fn error_of(log: [u8]) -> Text {
   _ = replay(log) catch e { return "{e}" }
