@@ -1,5 +1,7 @@
 // Reads one line of a season's log. README.md describes the format.
 
+part proofs/entry
+
 must not panic
 
 import time { Date }

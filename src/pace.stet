@@ -1,5 +1,7 @@
 // How fast a vessel has been fouling.
 
+part proofs/pace
+
 must not panic
 
 import time { Date }
@@ -67,34 +69,6 @@ spec fn summarizes(feedings: [Feeding], shares: [Share], recent: Int) -> Bool {
       feeding.gain.mass(kind) == gain_on(shares, feeding.date, kind)
     }
   }
-}
-
-// No date's gain is more than all the lines could add, and a date with no line has none.
-proof fn gain_is_bounded(shares: [Share], date: Date) {
-  require are_in_order(shares)
-  decreases shares.size
-  claim every kind: Kind {
-    0 <= gain_on(shares, date, kind) <= shares.size * Int.max_value()
-  }
-
-  claim if not fed_dates(shares).has(date) {
-    every kind: Kind { gain_on(shares, date, kind) == 0 }
-  }
-
-  if shares.size > 0 { gain_is_bounded(shares[..shares.size - 1], date) }
-}
-
-// The dates rise, up to that of the last line.
-proof fn dates_rise(shares: [Share]) {
-  require are_in_order(shares)
-  decreases shares.size
-
-  spec dates = fed_dates(shares)
-  claim if shares.last() is some(last) {
-    dates.last() == last.date and every at in 0..dates.size - 1 { dates[at] < last.date }
-  }
-
-  if shares.size > 0 { dates_rise(shares[..shares.size - 1]) }
 }
 
 pub fn Feedings.new(recent: RecentDates) -> Feedings {

@@ -1,15 +1,15 @@
 // When each vessel will be due, if it runs every day at its recent pace.
 
+part proofs/plan
+
 must not panic
 
 import time { Date }
-import ./deposit { Kind }
 import ./due { Limits, Measure }
-import ./entry { Entry }
-import ./history { date_after, limit_after, mass_after, may_follow, train_after }
-import ./plan_rules { due_since_after, has_reached, is_due_after, shares_after, will_reach }
+import ./history { date_after, limit_after, train_after }
+import ./plan_rules { is_right, shares_after, will_reach }
 import ./projection { first_crossing, reaches }
-import ./trends { Trends, run_is_known }
+import ./trends { Trends }
 
 // How many calendar days a plan looks ahead.
 pub type PlanDays = Int where 1 <= it <= 3650
@@ -27,45 +27,6 @@ pub data VesselPlan { name: Text, forecast: Forecast, last_fed: Date? }
 pub data Plan { as_of: Date, end: Date, vessels: List<VesselPlan> }
 
 const last_date = Date { year: 9999, month: 12, day: 31 }
-
-// Whether this is the right forecast for a vessel, in a plan from `as_of` to `end`.
-pub spec fn is_right(
-  forecast: Forecast,
-  entries: [Entry],
-  name: Text,
-  recent: Int,
-  as_of: Date,
-  end: Date,
-) -> Bool {
-  is_fed = not shares_after(entries, name).is_empty()
-  since = due_since_after(entries, name)
-  match forecast {
-    :due_since(date, reached) => since == date
-      and every measure: Measure { reached.has(measure) == has_reached(entries, name, measure) }
-    :due_on(date, reached) => {
-      days = date.day_number() - as_of.day_number()
-      since is none
-        and is_fed
-        and as_of < date <= end
-        and not reached.is_empty()
-        and is_clear_for(days - 1, entries, name, recent)
-        and every measure: Measure {
-          reached.has(measure) == will_reach(entries, name, recent, measure, days)
-        }
-    }
-    :not_due => since is none
-      and is_fed
-      and is_clear_for(end.day_number() - as_of.day_number(), entries, name, recent)
-    :never_fed => since is none and not is_fed
-  }
-}
-
-// Whether a vessel reaches no limit on any of the next `days`.
-spec fn is_clear_for(days: Int, entries: [Entry], name: Text, recent: Int) -> Bool {
-  every measure: Measure {
-    every day in 0..=days { not will_reach(entries, name, recent, measure, day) }
-  }
-}
 
 // Returns none if no limit is in force, or the log had no event.
 pub fn plan(trends: Trends, days: PlanDays) -> Plan? {
@@ -137,87 +98,6 @@ fn forecast(trends: Trends, name: Str, limits: Limits, as_of: Date, end: Date) -
   crossing = first_crossing(limits, deposit, pace) else return :not_due
   if crossing.days > end.day_number() - as_of.day_number() { return :not_due }
   :due_on(Date.from_day_number(as_of.day_number() + Int(crossing.days)), crossing.reached)
-}
-
-spec fn Forecast.due_date(self) -> Date? {
-  match self {
-    :due_since(date, _) | :due_on(date, _) => date
-    :not_due | :never_fed => none
-  }
-}
-
-// Whether `after` comes from the same log as `before`, with a cleaning or a swap added.
-spec fn adds_relief(before: Trends, relief: Entry, after: Trends) -> Bool {
-  relief is :event(_, :clean(_) | :swap(_))
-    and may_follow(before.entries, relief)
-    and identical(after.entries, before.entries + [relief])
-    and after.recent == before.recent
-}
-
-// If there's a date now, then there was one before, which was no later.
-spec fn is_no_sooner(now: Forecast, was: Forecast) -> Bool {
-  if now.due_date() is some(date) {
-    was.due_date() is some(old_date) and old_date <= date
-  } else {
-    true
-  }
-}
-
-// Logging a cleaning or a swap never brings a vessel's due date forward.
-pub proof fn relief_never_hastens(before: Trends, relief: Entry, after: Trends, days: PlanDays) {
-  require adds_relief(before, relief, after)
-
-  claim if plan(before, days) is some(old_plan) and plan(after, days) is some(new_plan) {
-    every was in old_plan.vessels {
-      every now in new_plan.vessels {
-        if was.name == now.name { is_no_sooner(now.forecast, was.forecast) }
-      }
-    }
-  }
-
-  if plan(before, days) is some(old_plan) and plan(after, days) is some(new_plan) {
-    prove every was in old_plan.vessels {
-      every now in new_plan.vessels {
-        if was.name == now.name { is_no_sooner(now.forecast, was.forecast) }
-      }
-    } by {
-      relief_only_helps(before, relief, after, was.name)
-      if was.name == now.name and now.forecast is :due_on(date, reached) {
-        spec wait = date.day_number() - new_plan.as_of.day_number()
-        prove will_reach(after.entries, was.name, after.recent, reached[0], wait)
-        prove will_reach(before.entries, was.name, before.recent, reached[0], wait)
-      }
-    }
-  }
-}
-
-// A vessel keeps its pace and holds no more, so it can't reach a limit in fewer days.
-proof fn relief_only_helps(before: Trends, relief: Entry, after: Trends, name: Text) {
-  require adds_relief(before, relief, after)
-
-  claim shares_after(after.entries, name) == shares_after(before.entries, name)
-  claim every measure: Measure {
-    every day: Int {
-      if will_reach(after.entries, name, after.recent, measure, day) {
-        will_reach(before.entries, name, before.recent, measure, day)
-      }
-    }
-  }
-
-  claim if due_since_after(after.entries, name) is some(date) {
-    due_since_after(before.entries, name) == date
-  }
-
-  prove identical(after.entries[..after.entries.size - 1], before.entries)
-  prove every kind: Kind {
-    mass_after(after.entries, name, kind) <= mass_after(before.entries, name, kind)
-  }
-
-  prove every measure: Measure {
-    if has_reached(after.entries, name, measure) { has_reached(before.entries, name, measure) }
-  }
-
-  run_is_known(before, name)
 }
 
 fn Forecast.rank(self) -> (Int, Int) {

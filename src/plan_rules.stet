@@ -6,6 +6,7 @@ import ./deposit { Kind }
 import ./due { Measure }
 import ./entry { Entry }
 import ./history { date_after, limit_after, mass_after }
+import ./plan { Forecast }
 
 // What a limit is compared with, given the milligrams of each kind.
 pub spec fn measured(measure: Measure, scale: Int, silt: Int, biofilm: Int) -> Int {
@@ -116,4 +117,43 @@ pub spec fn will_reach(
   )
   limit_after(entries, measure) is some(limit)
     and held_after(entries, name, measure) * dates + gain * days >= limit * dates
+}
+
+// Whether this is the right forecast for a vessel, in a plan from `as_of` to `end`.
+pub spec fn is_right(
+  forecast: Forecast,
+  entries: [Entry],
+  name: Text,
+  recent: Int,
+  as_of: Date,
+  end: Date,
+) -> Bool {
+  is_fed = not shares_after(entries, name).is_empty()
+  since = due_since_after(entries, name)
+  match forecast {
+    :due_since(date, reached) => since == date
+      and every measure: Measure { reached.has(measure) == has_reached(entries, name, measure) }
+    :due_on(date, reached) => {
+      days = date.day_number() - as_of.day_number()
+      since is none
+        and is_fed
+        and as_of < date <= end
+        and not reached.is_empty()
+        and is_clear_for(days - 1, entries, name, recent)
+        and every measure: Measure {
+          reached.has(measure) == will_reach(entries, name, recent, measure, days)
+        }
+    }
+    :not_due => since is none
+      and is_fed
+      and is_clear_for(end.day_number() - as_of.day_number(), entries, name, recent)
+    :never_fed => since is none and not is_fed
+  }
+}
+
+// Whether a vessel reaches no limit on any of the next `days`.
+spec fn is_clear_for(days: Int, entries: [Entry], name: Text, recent: Int) -> Bool {
+  every measure: Measure {
+    every day in 0..=days { not will_reach(entries, name, recent, measure, day) }
+  }
 }

@@ -2,6 +2,8 @@
 //
 // That's kept apart from a Season, so that a replay with no plan doesn't pay for it.
 
+part proofs/trends
+
 must not panic
 
 import time { Date }
@@ -11,10 +13,10 @@ import ./filtration { Day }
 import ./ledger { Ledger }
 import ./lines { lines_of }
 import ./pace { Feedings, RecentDates, most_lines }
-import ./plan_rules { Share, due_since_after, is_due_after, shares_after, shares_in }
+import ./plan_rules { Share, due_since_after, shares_after, shares_in }
 import ./problem { LogError }
-import ./replay { apply_line, entries_on, is_valid, replay }
-import ./season { Season, entries_settle_season, total_is_known }
+import ./replay { apply_line, entries_on, is_valid }
+import ./season { Season, total_is_known }
 
 // Each vessel that's due, with the date since which it has been due without a break.
 pub type DueSince = Map<Text, Date>
@@ -46,21 +48,6 @@ spec fn shares_of(feedings: Map<Text, Feedings>, name: Text) -> [Share] {
 spec fn are_feedings_of(feedings: Map<Text, Feedings>, entries: [Entry], recent: Int) -> Bool {
   (every name: Text { shares_of(feedings, name) == shares_after(entries, name) })
     and every _, fed in feedings { fed.recent == recent }
-}
-
-// A season calls a vessel due exactly when its entries do.
-proof fn due_is_known(season: Season, entries: [Entry]) {
-  require season.results_from(entries)
-
-  claim every name: Text { season.is_due(name) == is_due_after(entries, name) }
-}
-
-// A vessel that's due has a run, which began no later than the last event.
-pub proof fn run_is_known(trends: Trends, name: Text) {
-  spec since = due_since_after(trends.entries, name)
-
-  claim is_due_after(trends.entries, name) == (since is not none)
-  claim if since is some(date) { trends.season.last_date is some(last) and date <= last }
 }
 
 pub fn replay_trends(log: [u8], recent: RecentDates) -> Trends {
@@ -114,23 +101,6 @@ pub fn replay_trends(log: [u8], recent: RecentDates) -> Trends {
   }
 
   Trends { season, due_since, feedings, recent: proof_only(recent), entries }
-}
-
-// Asking for a plan changes neither which logs are accepted, nor what the report is made from.
-pub proof fn trends_change_nothing(log: [u8], recent: RecentDates) {
-  claim if replay(log) returns _ { not (replay_trends(log, recent) fails _) }
-  claim if replay_trends(log, recent) returns _ { not (replay(log) fails _) }
-  claim if replay_trends(log, recent) fails planned and replay(log) fails plain {
-    planned.line_number == plain.line_number
-  }
-
-  claim if replay_trends(log, recent) returns trends and replay(log) returns season {
-    trends.season == season and trends.season.ledger.vessels.keys() == season.ledger.vessels.keys()
-  }
-
-  if replay_trends(log, recent) returns trends and replay(log) returns season {
-    entries_settle_season(trends.season, season, trends.entries)
-  }
 }
 
 // Whether the entry could change whether this vessel is due.

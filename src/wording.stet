@@ -49,46 +49,8 @@ pub spec fn says_shared(words: [Str], flows: Map<Text, Flow>) -> Bool {
     }
 }
 
-// What an operator counts on when a day's flows come from these words after `shared`.
-pub proof fn sharing_is_fair(words: [Str], day: Day) {
-  require says_shared(words, day.flows)
-
-  // No liter is lost or made up, so the day's estimate is that of the meter's reading.
-  claim CubicMeters.read(words[0]) is some(reading) and day.liters() == reading.units
-
-  // No vessel gets over a liter more than another.
-  claim every _, one in day.flows {
-    every _, other in day.flows { one.units <= other.units + 1 }
-  }
-
-  // A vessel that isn't named isn't fed, and gains nothing.
-  claim every name: Text {
-    words[1..].has(name)
-      or (not day.flows.has(name) and every kind: Kind { day.share(name, kind) == 0 })
-  }
-
-  if CubicMeters.read(words[0]) is some(reading) {
-    (least, left_over) = (reading.units / day.flows.size, reading.units % day.flows.size)
-    parts_add_up(day.flows, least, left_over, day.flows.size)
-  }
-}
-
-// The sum of the first `count` flows, when the first `left_over` of them have one more liter.
-proof fn parts_add_up(flows: Map<Text, Flow>, least: Int, left_over: Int, count: Int) {
-  require 0 <= count <= flows.size, left_over >= 0
-  require every at, entry in flows.entry_list() {
-    entry.value.units == least + if at < left_over { 1 } else { 0 }
-  }
-
-  decreases count
-  claim flows.entry_list()[..count].sum(entry => entry.value.units)
-    == count * least + min(count, left_over)
-
-  if count > 0 { parts_add_up(flows, least, left_over, count - 1) }
-}
-
 // Where a day's analysis ends, which is at the first word that isn't a pair such as scale=0.04.
-spec fn analysis_end(words: [Str]) -> Int? { words.find_where(word => not word.has('=')) }
+pub spec fn analysis_end(words: [Str]) -> Int? { words.find_where(word => not word.has('=')) }
 
 // The word that follows the analysis chooses the form.
 pub spec fn says_day(words: [Str], day: Day, reading: Text?) -> Bool {
@@ -102,40 +64,6 @@ pub spec fn says_day(words: [Str], day: Day, reading: Text?) -> Bool {
         and reading is some(word)
         and word == words[at + 1]
     }
-}
-
-// Whether `line` is a `day` line with a shared flow, and `slip` is that line without its reading.
-pub spec fn lacks_reading(slip: [Str], line: [Str]) -> Bool {
-  line.size > 2
-    and line[0] != "vessels"
-    and line[0] != "limits"
-    and line[1] == "day"
-    and analysis_end(line[2..]) is some(at)
-    and line[2 + at] == "shared"
-    and line.size > 3 + at
-    and slip == line[..3 + at] + line[4 + at..]
-}
-
-// If a line that has lost its reading can still be read, its first vessel is taken for the reading.
-pub proof fn first_vessel_is_misread(line: [Str], meant: Entry, slip: [Str], misread: Entry) {
-  require lacks_reading(slip, line), says_entry(line, meant), says_entry(slip, misread)
-
-  claim meant is :event(_, :day(meant_day, _))
-    and misread is :event(_, :day(day, some(reading)))
-    and meant_day.flows.has(reading)
-    and not day.flows.has(reading)
-
-  if analysis_end(line[2..]) is some(at) {
-    prove slip[0] == line[0] and slip[1] == "day" and slip[2 + at] == "shared"
-    prove every i in 0..=at { slip[2..][i] == line[2..][i] }
-    prove analysis_end(slip[2..]) == at
-    if meant is :event(_, :day(meant_day, _)) and misread is :event(_, :day(day, some(reading))) {
-      prove says_shared(line[3 + at..], meant_day.flows)
-      prove says_shared(slip[3 + at..], day.flows)
-      prove reading == meant_day.flows.keys()[0]
-      prove every i, name in day.flows.keys() { name == meant_day.flows.keys()[i + 1] }
-    }
-  }
 }
 
 pub spec fn says_names(words: [Str], names: [Text]) -> Bool {

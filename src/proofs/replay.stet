@@ -1,6 +1,18 @@
 part of replay
 
-import ../wording { first_vessel_is_misread, lacks_reading, words_of }
+import ../wording { analysis_end, says_entry, says_shared, words_of }
+
+// Whether `line` is a `day` line with a shared flow, and `slip` is that line without its reading.
+spec fn lacks_reading(slip: [Str], line: [Str]) -> Bool {
+  line.size > 2
+    and line[0] != "vessels"
+    and line[0] != "limits"
+    and line[1] == "day"
+    and analysis_end(line[2..]) is some(at)
+    and line[2 + at] == "shared"
+    and line.size > 3 + at
+    and slip == line[..3 + at] + line[4 + at..]
+}
 
 // Whether `slips` is the same as `lines` up to this index, where a line has lost its reading.
 spec fn is_slip_at(lines: [[u8]], slips: [[u8]], at: Int) -> Bool {
@@ -30,5 +42,27 @@ proof fn slip_is_invalid(lines: [[u8]], slips: [[u8]], at: Int) {
       and read_line(lines[at]) returns some(meant)
       and read_line(slips[at]) returns some(misread) {
     first_vessel_is_misread(words_of(line), meant, words_of(slip), misread)
+  }
+}
+
+// If a line that has lost its reading can still be read, its first vessel is taken for the reading.
+proof fn first_vessel_is_misread(line: [Str], meant: Entry, slip: [Str], misread: Entry) {
+  require lacks_reading(slip, line), says_entry(line, meant), says_entry(slip, misread)
+
+  claim meant is :event(_, :day(meant_day, _))
+    and misread is :event(_, :day(day, some(reading)))
+    and meant_day.flows.has(reading)
+    and not day.flows.has(reading)
+
+  if analysis_end(line[2..]) is some(at) {
+    prove slip[0] == line[0] and slip[1] == "day" and slip[2 + at] == "shared"
+    prove every i in 0..=at { slip[2..][i] == line[2..][i] }
+    prove analysis_end(slip[2..]) == at
+    if meant is :event(_, :day(meant_day, _)) and misread is :event(_, :day(day, some(reading))) {
+      prove says_shared(line[3 + at..], meant_day.flows)
+      prove says_shared(slip[3 + at..], day.flows)
+      prove reading == meant_day.flows.keys()[0]
+      prove every i, name in day.flows.keys() { name == meant_day.flows.keys()[i + 1] }
+    }
   }
 }
