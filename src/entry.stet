@@ -11,16 +11,16 @@ import ./deposit { Kind }
 import ./due { Limit, LimitChanges, Measure }
 import ./filtration { Concentration, CubicMeters, Day, Feed, Flow, MilligramsPerLiter, equal_parts }
 import ./wording {
-  name_in, says_cleaning, says_day, says_entry, says_event, says_feed, says_flows, says_limits,
-  says_names, says_shared, value_in, words_of,
+  after_shared, name_in, says_cleaning, says_day, says_event, says_feed, says_flows, says_limits,
+  says_line, says_names, says_shared, value_in, words_of,
 }
 
-pub type Event =
-  | day(Day, reading: Text?)  // `reading` is the word after `shared`, or none for a `flows` line.
-  | clean(Cleaning)
-  | swap(Text)
-
+pub type Event = day(Day) | clean(Cleaning) | swap(Text)
 pub type Entry = vessels(List<Text>) | limits(LimitChanges) | event(Date, Event)
+
+// What a line says. A blank line or a comment has neither part. `reading` is the word after
+// `shared`, for reading.stet to check against the train, and a line that ends there has no entry.
+pub data Line { entry: Entry? = none, reading: Str? = none }
 
 pub type SyntaxError =
   | expected(what: Text, found: Text?)  // `found` is none if the line left it out.
@@ -51,16 +51,9 @@ pub type Percent = Decimal(2)  // Its units are the same as a Ratio's.
 
 claim Percent.units(10_000) == 100
 
-// Returns none for a line that's blank, or only a comment.
-pub fn parse_entry(line: Str) -> Entry? {
+pub fn parse_line(line: Str) -> Line {
   // No line is skipped unless it's empty, and no line is read as something that it doesn't say.
-  claim if succeeds {
-    if result is some(entry) {
-      says_entry(words_of(line), entry)
-    } else {
-      words_of(line).is_empty()
-    }
-  }
+  claim if succeeds { says_line(words_of(line), result) }
 
   // A word that could start a comment is never read as a name.
   claim if succeeds {
@@ -69,7 +62,7 @@ pub fn parse_entry(line: Str) -> Entry? {
 
   words = unicode.words(line)
   comment_at = words.find_where(word => word.starts_with("#")) else words.size
-  if comment_at == 0 { return none }
+  if comment_at == 0 { return Line {} }
 
   // If this was meant as a vessel, it would be lost with the rest of the line.
   if words.get(comment_at) is some(word) and word.get(1) is some('0'..='9') {
@@ -78,12 +71,14 @@ pub fn parse_entry(line: Str) -> Entry? {
 
   (first, rest) = (words[0], words[1..comment_at])
   match first {
-    "vessels" => :vessels(parse_vessels(rest))
-    "limits" => :limits(parse_limits(rest))
+    "vessels" => Line { entry: :vessels(parse_vessels(rest)) }
+    "limits" => Line { entry: :limits(parse_limits(rest)) }
     else => {
       date = Date.parse(first)
         else fail SyntaxError.expected("vessels, limits or a date such as 2027-01-31", first)
-      :event(date, parse_event(rest))
+      reading = find_reading(rest)
+      event = parse_event(rest) else return Line { reading }
+      Line { entry: :event(date, event), reading }
     }
   }
 }
@@ -97,11 +92,14 @@ fn parse_vessels(words: [Str]) -> List<Text> {
   parse_names(words).keys()
 }
 
-fn parse_event(words: [Str]) -> Event {
-  claim if succeeds { says_event(words, result) }
+// Returns none for a `shared` line that ends at its reading.
+fn parse_event(words: [Str]) -> Event? {
+  claim if succeeds {
+    if result is some(event) { says_event(words, event) } else { after_shared(words).size == 1 }
+  }
 
   match words {
-    ["day", ..] => parse_day(words[1..])
+    ["day", ..] => :day(try parse_day(words[1..]))
     ["clean", ..] => :clean(parse_cleaning(words[1..]))
     ["swap", name] => :swap(name)
     ["swap", ..] => fail SyntaxError.expected("one vessel to swap", none)
@@ -176,20 +174,27 @@ fn parse_limit(text: Str) -> Limit? {
 
 // scale=0.04 silt=0.02 biofilm=0.01 flows A1=210 A2=198.5
 // scale=0.04 silt=0.02 biofilm=0.01 shared 408.5 A1 A2
-fn parse_day(words: [Str]) -> Event {
-  claim if succeeds {
-    result is :day(day, reading) and says_day(words, day, reading)
-  }
+fn parse_day(words: [Str]) -> Day? {
+  claim if succeeds and result is some(day) { says_day(words, day) }
 
-  // Only the first of these words chooses the form, since a later one is a vessel's name.
-  form_at = words.find_where(word => word == "flows" or word == "shared")
+  form_at = find_form(words)
     else fail SyntaxError.expected("the word flows or shared after the feed analysis", none)
   feed = parse_feed(words[..form_at])
   rest = words[form_at + 1..]
-  if words[form_at] == "flows" { return :day(Day { feed, flows: parse_flows(rest) }, none) }
+  flows = if words[form_at] == "flows" { parse_flows(rest) } else { try parse_shared(rest) }
+  Day { feed, flows }
+}
 
-  flows = parse_shared(rest)
-  :day(Day { feed, flows }, rest[0])
+// Only the first of these words chooses a day's form, since a later one is a vessel's name.
+fn find_form(words: [Str]) -> Int? {
+  words.find_where(word => word == "flows" or word == "shared")
+}
+
+// The word after `shared`, if this event is a day in that form.
+fn find_reading(words: [Str]) -> Str? {
+  ["day", ..] = words else return none
+  form_at = try find_form(words)
+  if words[form_at] == "shared" { words.get(form_at + 1) } else { none }
 }
 
 fn parse_flows(words: [Str]) -> Map<Text, Flow> {
@@ -211,12 +216,14 @@ fn parse_flows(words: [Str]) -> Map<Text, Flow> {
 }
 
 // 600 A1 A2 A3
-fn parse_shared(words: [Str]) -> Map<Text, Flow> {
-  claim if succeeds { says_shared(words, result) }
+fn parse_shared(words: [Str]) -> Map<Text, Flow>? {
+  claim if succeeds {
+    if result is some(flows) { says_shared(words, flows) } else { words.size == 1 }
+  }
 
   [reading, ..] = words else fail SyntaxError.expected("a shared flow such as 600 A1 A2", none)
   whole = parse_flow(reading)
-  if words.size == 1 { fail SyntaxError.only_reading(reading) }
+  if words.size == 1 { return none }
   equal_parts(whole, parse_names(words[1..]))
 }
 

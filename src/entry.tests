@@ -1,36 +1,44 @@
+fn entry_of(line: Str) -> Entry? { parse_line(line).entry }
+
 fn event_of(words: Str) -> Event {
-  some(:event(_, event)) = parse_entry("2027-01-31 {words}") else panic("that's an event")
+  some(:event(_, event)) = entry_of("2027-01-31 {words}") else panic("that's an event")
   event
 }
 
+fn reading_of(words: Str) -> Text? {
+  line = "2027-01-31 {words}"
+  reading = try parse_line(line).reading
+  reading
+}
+
 fn changes_of(words: Str) -> List<(Measure, Limit?)> {
-  some(:limits(changes)) = parse_entry("limits {words}") else panic("that's a limits line")
+  some(:limits(changes)) = entry_of("limits {words}") else panic("that's a limits line")
   changes.map((measure, limit) => (measure, limit))
 }
 
 fn error_of(line: Str) -> Text {
-  _ = parse_entry(line) catch e { return "{e}" }
+  _ = parse_line(line) catch e { return "{e}" }
   "no error"
 }
 
 test "blank lines and comments hold no entry" {
-  expect parse_entry(each("", " \t\r", "# a note", "  #note")) is none
+  expect parse_line(each("", " \t\r", "# a note", "  #note")) == Line {}
 }
 
 test "a comment starts at a word, so a name may have a # inside it" {
-  expect parse_entry("vessels PV#1\tPV#2 # the first stage\r") == :vessels(["PV#1", "PV#2"])
+  expect entry_of("vessels PV#1\tPV#2 # the first stage\r") == :vessels(["PV#1", "PV#2"])
 }
 
 test "a name can't hold =, though a comment may" {
   name = each("=", "=A", "A=", "A=1=2")
   expect error_of("vessels A {name} B=1")
     == "found \"{name}\", but a name can't hold =, so two lines may have been joined"
-  expect parse_entry("vessels A # {name}") == :vessels(["A"])
+  expect entry_of("vessels A # {name}") == :vessels(["A"])
 }
 
 test "a no-break space separates words, and is never part of a name" {
-  expect parse_entry("vessels A1 A2\u{a0}# first stage") == :vessels(["A1", "A2"])
-  expect parse_entry("vessels A1\u{a0}A2") == :vessels(["A1", "A2"])
+  expect entry_of("vessels A1 A2\u{a0}# first stage") == :vessels(["A1", "A2"])
+  expect entry_of("vessels A1\u{a0}A2") == :vessels(["A1", "A2"])
   expect error_of("vessels A1 A1\u{a0}") == `"A1" is given twice`
 }
 
@@ -43,7 +51,7 @@ test "limits" {
 test "a day" {
   flows: List<(Text, Flow)> = [("A", 210), ("B", 0.125)]
   expect event_of("day silt=0.000002 scale=1.5 biofilm=0 flows A=210 B=0.125")
-    == :day(Day { feed: Feed { scale: 1.5, silt: 0.000002 }, flows: Map.of_pairs(flows) }, none)
+    == :day(Day { feed: Feed { scale: 1.5, silt: 0.000002 }, flows: Map.of_pairs(flows) })
 }
 
 const analysis = "scale=0.04 silt=0.02 biofilm=0.01"
@@ -57,10 +65,15 @@ test "a shared day is read as the flows line that lists its parts, in the same o
     ("20 flows shared", "flows=10 shared=10"),
     ("2 2 A=1", "2=1 A=1=1"),
   )
-  :day(day, reading) = event_of("day {analysis} shared {metered}") else panic("it's a day")
-  :day(expected, _) = event_of("day {analysis} flows {listed}") else panic("it's a day")
+  :day(day) = event_of("day {analysis} shared {metered}") else panic("it's a day")
+  :day(expected) = event_of("day {analysis} flows {listed}") else panic("it's a day")
   expect day == expected and day.flows.keys() == expected.flows.keys()
-  expect reading is some(word) and word == metered.cut(' ').0
+  expect reading_of("day {analysis} shared {metered}") == metered.cut(' ').0
+  expect reading_of("day {analysis} flows {listed}") is none
+}
+
+test "a shared line that ends at its reading has no entry" {
+  expect parse_line("2027-01-31 day {analysis} shared 600") == Line { reading: "600" }
 }
 
 test "a cleaning" {
@@ -118,7 +131,6 @@ test "mistakes in a day" {
 test "mistakes in a shared day" {
   day = "2027-01-31 day {analysis}"
   expect error_of("{day} shared") == "expected a shared flow such as 600 A1 A2"
-  expect error_of("{day} shared 600") == "expected at least one vessel"
   expect error_of("{day} shared {each("600", "0")} A B A") == `"A" is given twice`
   expect error_of("2027-01-31 day scale=1 silt=1 shared 600 A")
     == "expected biofilm in the feed analysis"

@@ -4,12 +4,12 @@
 import time { Date }
 import ./deposit { Kind }
 import ./due { Limit, Measure }
-import ./entry { Entry, Event }
+import ./entry { Entry, Event, Line }
 
 // What should be left in a vessel after this event, if it held `mass` milligrams of one kind.
 pub spec fn mass_after_event(event: Event, name: Text, kind: Kind, mass: Int) -> Int {
   match event {
-    :day(day, _) => mass + day.share(name, kind)
+    :day(day) => mass + day.share(name, kind)
     :clean(cleaning) => if cleaning.vessels.has(name) { cleaning.leaves(kind, mass) } else { mass }
     :swap(swapped) => if name == swapped { 0 } else { mass }
   }
@@ -18,20 +18,23 @@ pub spec fn mass_after_event(event: Event, name: Text, kind: Kind, mass: Int) ->
 // Whether a train with these vessels has every one that the event names.
 pub spec fn names_only(event: Event, names: [Text]) -> Bool {
   match event {
-    :day(day, _) => every name, _ in day.flows { names.has(name) }
+    :day(day) => every name, _ in day.flows { names.has(name) }
     :clean(cleaning) => every name in cleaning.vessels { names.has(name) }
     :swap(name) => names.has(name)
   }
 }
 
-// Whether the event's reading could be the first of its vessels, in a train that has `names`.
-pub spec fn may_lack_reading(event: Event, names: [Text]) -> Bool {
-  event is :day(day, some(reading)) and names.has(reading) and not day.flows.has(reading)
+// Whether a `shared` line plainly has both a reading and vessels, in a train that has `names`. Any
+// other line passes.
+pub spec fn is_reading_plain(line: Line, names: [Text]) -> Bool {
+  reading = line.reading else return true
+  entry = line.entry else return false
+  not names.has(reading) or (entry is :event(_, :day(day)) and day.flows.has(reading))
 }
 
 // Whether the event's numbers fit in an Int, in a train that holds `total` milligrams of one kind.
 pub spec fn fits(event: Event, kind: Kind, total: Int) -> Bool {
-  if event is :day(day, _) {
+  if event is :day(day) {
     day.can_be_counted() and total + day.estimate(kind) <= Int.max_value()
   } else {
     true
@@ -83,7 +86,6 @@ pub spec fn may_follow(entries: [Entry], next: Entry) -> Bool {
     :vessels(added) => are_new(added, train)
     :limits(_) => true
     :event(date, event) => not (date_after(entries) is some(previous) and date < previous)
-      and not may_lack_reading(event, train)
       and names_only(event, train)
       and every kind: Kind {
         fits(event, kind, train.sum(name => mass_after(entries, name, kind)))

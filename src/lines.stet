@@ -5,7 +5,7 @@ part proofs/lines
 must not panic
 
 import unicode
-import ./entry { Entry, parse_entry }
+import ./entry { Line, parse_line }
 import ./problem { Problem }
 
 const byte_order_mark = "\u{feff}"
@@ -24,10 +24,9 @@ pub fn lines_of(log: [u8]) -> List<[u8]> {
 // line and paragraph separators.
 fn is_line_break(c: Char) -> Bool { c is '\n'..='\r' | '\u{85}' | '\u{2028}' | '\u{2029}' }
 
-// Returns none for a line that's blank, or only a comment.
-pub fn read_line(line: [u8]) -> Entry? {
+pub fn read_line(line: [u8]) -> Line {
   claim if succeeds {
-    line.utf8() is some(text) and identical(result, parse_entry(text))
+    line.utf8() is some(text) and identical(result, parse_line(text))
   }
 
   claim if line.has(0) { fails }
@@ -43,5 +42,5 @@ pub fn read_line(line: [u8]) -> Entry? {
     fail Problem.stray_line_break(c)
   }
 
-  parse_entry(text) catch error { fail Problem.syntax(error) }
+  parse_line(text) catch error { fail Problem.syntax(error) }
 }

@@ -55,7 +55,7 @@ pub spec fn Share.mass(self, kind: Kind) -> Int {
 
 // The entry's share, if it's a `day` line that gives the vessel a flow above 0.
 pub spec fn shares_in(entry: Entry, name: Text) -> [Share] {
-  :event(date, :day(day, _)) = entry else return []
+  :event(date, :day(day)) = entry else return []
   if not (day.flows.get(name) is some(flow) and flow > 0) { return [] }
   [
     Share {

@@ -1,28 +1,32 @@
 // Replays a season's log.
 
-part proofs/replay
-
 must not panic
 
 import ./entry { Entry }
-import ./history { may_follow }
+import ./history { is_reading_plain, may_follow, train_after }
 import ./ledger { Ledger }
 import ./lines { lines_of, read_line }
 import ./problem { LogError, Problem }
+import ./reading { check_reading }
 import ./season { Season, total_is_known }
 
 // The entries on these lines, in order.
 pub spec fn entries_on(lines: [[u8]]) -> [Entry] {
   last = lines.last() else return []
   earlier = entries_on(lines[..lines.size - 1])
-  if read_line(last) returns some(entry) { earlier + [entry] } else { earlier }
+  if read_line(last) returns parsed and parsed.entry is some(entry) {
+    earlier + [entry]
+  } else {
+    earlier
+  }
 }
 
-// Whether the line at this index can be read, and its entry may follow those above it.
+// Whether the line at this index can be read, and may follow those above it.
 pub spec fn is_valid(lines: [[u8]], at: Int) -> Bool {
   0 <= at < lines.size
     and read_line(lines[at]) returns parsed
-    and if parsed is some(entry) { may_follow(entries_on(lines[..at]), entry) } else { true }
+    and is_reading_plain(parsed, train_after(entries_on(lines[..at])))
+    and if parsed.entry is some(entry) { may_follow(entries_on(lines[..at]), entry) } else { true }
 }
 
 // Stops at the first mistake, since every estimate after a skipped event would be wrong.
@@ -71,29 +75,17 @@ pub fn apply_line(edit season: Season, line: [u8]) -> Entry? {
   // The report's date never goes backward.
   claim if old season.last_date is some(was) { season.last_date is some(now) and was <= now }
 
-  parsed = read_line(line) catch problem {
-    // In `shared 101`, what was left out may be the reading, and not the vessel.
-    if problem is :syntax(:only_reading(word)) { check_reading(season, word) }
-    fail problem
-  }
-
-  entry = try parsed
+  parsed = read_line(line)
 
   // A cleaning takes a fraction of what's there by then, so the order of events matters.
-  if entry is :event(date, _) and season.last_date is some(previous) and date < previous {
+  if parsed.entry is some(:event(date, _))
+      and season.last_date is some(previous)
+      and date < previous {
     fail Problem.out_of_order(date, previous)
   }
 
-  // No vessel is named twice, so a word that the line goes on to name can only be the reading.
-  if entry is :event(_, :day(day, some(reading))) and not day.flows.has(reading) {
-    check_reading(season, reading)
-  }
-
+  check_reading(parsed, season.ledger)
+  entry = try parsed.entry
   season.apply(entry) catch refusal { fail Problem.refused(refusal) }
   entry
-}
-
-// If a reading is left out, a vessel that has a number for its name would be read in its place.
-fn check_reading(season: Season, word: Str) {
-  if season.ledger.vessels.has(word) { fail Problem.reading_or_name(word) }
 }

@@ -154,7 +154,7 @@ fn record(edit ledger: Ledger, event: Event) {
   }
 
   _ = match event {
-    :day(day, _) => ledger.record_day(day)
+    :day(day) => ledger.record_day(day)
     :clean(cleaning) => ledger.clean(cleaning)
     :swap(name) => ledger.swap_vessel(name)
   }

@@ -97,7 +97,7 @@ pub fn replay_trends(log: [u8], recent: RecentDates) -> Trends {
     entries = proof_only(entries + [entry])
     proof due_is_known(season, entries)
     update_runs(edit due_since, season, entry)
-    if entry is :event(date, :day(day, _)) { add_day(edit feedings, date, day, recent) }
+    if entry is :event(date, :day(day)) { add_day(edit feedings, date, day, recent) }
   }
 
   Trends { season, due_since, feedings, recent: proof_only(recent), entries }
@@ -108,7 +108,7 @@ spec fn may_affect(entry: Entry, season: Season, name: Text) -> Bool {
   match entry {
     :vessels(_) => false
     :limits(_) => season.ledger.vessels.has(name)
-    :event(_, :day(day, _)) => day.flows.has(name)
+    :event(_, :day(day)) => day.flows.has(name)
     :event(_, :clean(cleaning)) => cleaning.vessels.has(name)
     :event(_, :swap(swapped)) => name == swapped
   }
@@ -136,7 +136,7 @@ fn update_runs(edit due_since: DueSince, season: Season, entry: Entry) {
     :limits(_) => for name, _ in season.ledger.vessels {
       update_run(edit due_since, season, name, date)
     }
-    :event(_, :day(day, _)) => for name, _ in day.flows {
+    :event(_, :day(day)) => for name, _ in day.flows {
       update_run(edit due_since, season, name, date)
     }
     :event(_, :clean(cleaning)) => for name in cleaning.vessels {
@@ -166,7 +166,7 @@ fn add_day(edit feedings: Map<Text, Feedings>, date: Date, day: Day, recent: Rec
   claim every _, fed in feedings { fed.recent == recent }
   claim every name: Text {
     shares_of(feedings, name)
-      == shares_of(old feedings, name) + shares_in(:event(date, :day(day, none)), name)
+      == shares_of(old feedings, name) + shares_in(:event(date, :day(day)), name)
   }
 
   split = day.split() else never
@@ -175,7 +175,7 @@ fn add_day(edit feedings: Map<Text, Feedings>, date: Date, day: Day, recent: Rec
     invariant every each: Text {
       shares_of(feedings, each)
         == shares_of(old feedings, each)
-          + if _rest.has(each) { [] } else { shares_in(:event(date, :day(day, none)), each) }
+          + if _rest.has(each) { [] } else { shares_in(:event(date, :day(day)), each) }
     }
 
     if flow > 0 {

@@ -6,7 +6,7 @@ import unicode
 import ./cleaning { Cleaning }
 import ./deposit { Kind }
 import ./due { LimitChanges, Measure }
-import ./entry { Entry, Event, Percent }
+import ./entry { Entry, Event, Line, Percent }
 import ./filtration { Concentration, CubicMeters, Day, Feed, Flow, MilligramsPerLiter }
 
 // The two sides of a word such as A1=210.
@@ -53,17 +53,21 @@ pub spec fn says_shared(words: [Str], flows: Map<Text, Flow>) -> Bool {
 pub spec fn analysis_end(words: [Str]) -> Int? { words.find_where(word => not word.has('=')) }
 
 // The word that follows the analysis chooses the form.
-pub spec fn says_day(words: [Str], day: Day, reading: Text?) -> Bool {
+pub spec fn says_day(words: [Str], day: Day) -> Bool {
   analysis_end(words) is some(at)
     and says_feed(words[..at], day.feed)
     and if words[at] == "flows" {
-      says_flows(words[at + 1..], day.flows) and reading is none
+      says_flows(words[at + 1..], day.flows)
     } else {
-      words[at] == "shared"
-        and says_shared(words[at + 1..], day.flows)
-        and reading is some(word)
-        and word == words[at + 1]
+      words[at] == "shared" and says_shared(words[at + 1..], day.flows)
     }
+}
+
+// An event's words after `shared`, or no words if it isn't a day in that form.
+pub spec fn after_shared(words: [Str]) -> [Str] {
+  if words.size == 0 or words[0] != "day" { return [] }
+  at = analysis_end(words[1..]) else return []
+  if words[1 + at] == "shared" { words[2 + at..] } else { [] }
 }
 
 pub spec fn says_names(words: [Str], names: [Text]) -> Bool {
@@ -106,7 +110,7 @@ pub spec fn says_cleaning(words: [Str], cleaning: Cleaning) -> Bool {
 
 pub spec fn says_event(words: [Str], event: Event) -> Bool {
   words.size > 0 and match event {
-    :day(day, reading) => words[0] == "day" and says_day(words[1..], day, reading)
+    :day(day) => words[0] == "day" and says_day(words[1..], day)
     :clean(cleaning) => words[0] == "clean" and says_cleaning(words[1..], cleaning)
     :swap(name) => words[0] == "swap" and says_names(words[1..], [name])
   }
@@ -120,6 +124,18 @@ pub spec fn says_entry(words: [Str], entry: Entry) -> Bool {
     :limits(changes) => words[0] == "limits" and says_limits(words[1..], changes)
     :event(date, event) => Date.parse(words[0]) == date and says_event(words[1..], event)
   }
+}
+
+// A line has no entry only if it has no words, or ends at the word after `shared`.
+pub spec fn says_line(words: [Str], line: Line) -> Bool {
+  is_event = words.size > 0 and words[0] != "vessels" and words[0] != "limits"
+  shared = if is_event { after_shared(words[1..]) } else { [] }
+  line.reading == shared.first()
+    and if line.entry is some(entry) {
+      says_entry(words, entry)
+    } else {
+      words.is_empty() or shared.size == 1
+    }
 }
 
 // Whether this word can only be the start of a comment. One such as #2 could also be a name.

@@ -1,6 +1,8 @@
-part of replay
+part of reading
 
-import ../wording { analysis_end, says_entry, says_shared, words_of }
+import ../lines { lines_of, read_line }
+import ../replay { is_valid, replay }
+import ../wording { analysis_end, says_line, says_shared, words_of }
 
 // Whether `line` is a `day` line with a shared flow, and `slip` is that line without its reading.
 spec fn lacks_reading(slip: [Str], line: [Str]) -> Bool {
@@ -39,30 +41,35 @@ proof fn slip_is_invalid(lines: [[u8]], slips: [[u8]], at: Int) {
 
   if lines[at].utf8() is some(line)
       and slips[at].utf8() is some(slip)
-      and read_line(lines[at]) returns some(meant)
-      and read_line(slips[at]) returns some(misread) {
+      and read_line(lines[at]) returns meant
+      and read_line(slips[at]) returns misread {
     first_vessel_is_misread(words_of(line), meant, words_of(slip), misread)
   }
 }
 
 // If a line that has lost its reading can still be read, its first vessel is taken for the reading.
-proof fn first_vessel_is_misread(line: [Str], meant: Entry, slip: [Str], misread: Entry) {
-  require lacks_reading(slip, line), says_entry(line, meant), says_entry(slip, misread)
+proof fn first_vessel_is_misread(line: [Str], meant: Line, slip: [Str], misread: Line) {
+  require lacks_reading(slip, line), says_line(line, meant), says_line(slip, misread)
 
-  claim meant is :event(_, :day(meant_day, _))
-    and misread is :event(_, :day(day, some(reading)))
-    and meant_day.flows.has(reading)
-    and not day.flows.has(reading)
+  claim meant.reading is not none
+  claim if meant.entry is some(entry) {
+    entry is :event(_, :day(meant_day))
+      and misread.reading is some(reading)
+      and meant_day.flows.has(reading)
+      and not (misread.entry is some(:event(_, :day(day))) and day.flows.has(reading))
+  }
 
   if analysis_end(line[2..]) is some(at) {
     prove slip[0] == line[0] and slip[1] == "day" and slip[2 + at] == "shared"
     prove every i in 0..=at { slip[2..][i] == line[2..][i] }
     prove analysis_end(slip[2..]) == at
-    if meant is :event(_, :day(meant_day, _)) and misread is :event(_, :day(day, some(reading))) {
+    if meant.entry is some(:event(_, :day(meant_day))) {
       prove says_shared(line[3 + at..], meant_day.flows)
-      prove says_shared(slip[3 + at..], day.flows)
-      prove reading == meant_day.flows.keys()[0]
-      prove every i, name in day.flows.keys() { name == meant_day.flows.keys()[i + 1] }
+      prove misread.reading is some(reading) and reading == meant_day.flows.keys()[0]
+      if misread.entry is some(:event(_, :day(day))) {
+        prove says_shared(slip[3 + at..], day.flows)
+        prove every i, name in day.flows.keys() { name == meant_day.flows.keys()[i + 1] }
+      }
     }
   }
 }
