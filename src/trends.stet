@@ -10,13 +10,12 @@ import time { Date }
 import ./deposit { Kind }
 import ./entry { Entry }
 import ./filtration { Day }
-import ./ledger { Ledger }
 import ./lines { lines_of }
 import ./pace { Feedings, RecentDates, most_lines }
 import ./plan_rules { Share, due_since_after, shares_after, shares_in }
 import ./problem { LogError }
-import ./replay { apply_line, entries_on, is_valid }
-import ./season { Season, total_is_known }
+import ./replay { Cursor, are_valid, entries_on, is_first_mistake }
+import ./season { Season }
 
 // Each vessel that's due, with the date since which it has been due without a break.
 pub type DueSince = Map<Text, Date>
@@ -58,49 +57,37 @@ pub fn replay_trends(log: [u8], recent: RecentDates) -> Trends {
   }
 
   // A log is refused just where `replay` refuses it.
-  claim if succeeds {
-    every at in 0..lines.size { is_valid(lines, at) }
-  }
+  claim if succeeds { are_valid(lines, lines.size) }
+  claim if fails LogError { line_number, .. } { is_first_mistake(lines, line_number) }
 
-  claim if fails LogError { line_number, .. } {
-    1 <= line_number <= lines.size
-      and not is_valid(lines, line_number - 1)
-      and every at in 0..line_number - 1 { is_valid(lines, at) }
-  }
-
-  var season = Season { ledger: Ledger() }
+  var cursor = Cursor(log)
   var due_since = DueSince(), feedings = Map<Text, Feedings>()
-  var entries: ProofOnly<List<Entry>> = proof_only([])
-  for index, line in lines_of(log) {
-    invariant identical(entries, entries_on(lines[..index]))
-    invariant season.results_from(entries)
-    invariant every at in 0..index { is_valid(lines, at) }
-    invariant are_runs_of(due_since, season, entries)
-    invariant are_feedings_of(feedings, entries, recent)
-    invariant entries.size <= index
-    invariant season.last_date is not none or every name: Text {
-      every kind: Kind { season.ledger.held(name, kind) == 0 }
+  while not cursor.is_at_end() {
+    invariant identical(cursor.lines, lines) and cursor.is_sound()
+    invariant are_runs_of(due_since, cursor.season, cursor.entries)
+    invariant are_feedings_of(feedings, cursor.entries, recent)
+    invariant cursor.season.last_date is not none or every name: Text {
+      every kind: Kind { cursor.season.ledger.held(name, kind) == 0 }
     }
 
     invariant every name: Text {
       every share in shares_of(feedings, name) {
-        season.last_date is some(last) and share.date <= last
+        cursor.season.last_date is some(last) and share.date <= last
       }
     }
 
-    proof total_is_known(season, entries)
-    applied = apply_line(edit season, line) catch problem {
-      fail LogError { line_number: index + 1, problem }
-    }
+    decreases lines.size - cursor.lines_done
 
-    entry = applied else continue
-    entries = proof_only(entries + [entry])
-    proof due_is_known(season, entries)
-    update_runs(edit due_since, season, entry)
+    spec before = cursor
+    entry = cursor.step() else continue
+    proof others_are_unaffected(before.season, before.entries, entry, cursor.season)
+    proof due_is_known(cursor.season, cursor.entries)
+    update_runs(edit due_since, cursor.season, entry)
     if entry is :event(date, :day(day)) { add_day(edit feedings, date, day, recent) }
   }
 
-  Trends { season, due_since, feedings, recent: proof_only(recent), entries }
+  entries = cursor.entries
+  Trends { season: cursor.into_season(), due_since, feedings, recent: proof_only(recent), entries }
 }
 
 // Whether the entry could change whether this vessel is due.

@@ -2,11 +2,11 @@ part of season
 
 // The train's recorded total is what the entries leave in its vessels.
 internal proof fn total_is_known(season: Season, entries: [Entry]) {
-  require season.results_from(entries)
-
-  claim every kind: Kind {
-    season.ledger.total.mass(kind)
-      == train_after(entries).sum(name => mass_after(entries, name, kind))
+  claim if season.results_from(entries) {
+    every kind: Kind {
+      season.ledger.total.mass(kind)
+        == train_after(entries).sum(name => mass_after(entries, name, kind))
+    }
   }
 }
 

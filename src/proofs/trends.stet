@@ -35,3 +35,15 @@ pub proof fn run_is_known(trends: Trends, name: Text) {
   claim is_due_after(trends.entries, name) == (since is not none)
   claim if since is some(date) { trends.season.last_date is some(last) and date <= last }
 }
+
+// Whether a vessel is due changes only with an entry that may affect it.
+proof fn others_are_unaffected(before: Season, entries: [Entry], entry: Entry, after: Season) {
+  require before.results_from(entries), after.results_from(entries + [entry])
+
+  claim every name: Text {
+    may_affect(entry, after, name) or after.is_due(name) == before.is_due(name)
+  }
+
+  due_is_known(before, entries)
+  due_is_known(after, entries + [entry])
+}
