@@ -51,7 +51,7 @@ pub type Percent = Decimal(2)  // Its units are the same as a Ratio's.
 
 claim Percent.units(10_000) == 100
 
-pub fn parse_line(line: Str) -> Line {
+pub inline fn parse_line(line: Str) -> Line {
   // No line is skipped unless it's empty, and no line is read as something that it doesn't say.
   claim if succeeds { says_line(words_of(line), result) }
 
@@ -76,9 +76,7 @@ pub fn parse_line(line: Str) -> Line {
     else => {
       date = Date.parse(first)
         else fail SyntaxError.expected("vessels, limits or a date such as 2027-01-31", first)
-      reading = find_reading(rest)
-      event = parse_event(rest) else return Line { reading }
-      Line { entry: :event(date, event), reading }
+      parse_event(date, rest)
     }
   }
 }
@@ -92,16 +90,20 @@ fn parse_vessels(words: [Str]) -> List<Text> {
   parse_names(words).keys()
 }
 
-// Returns none for a `shared` line that ends at its reading.
-fn parse_event(words: [Str]) -> Event? {
+fn parse_event(date: Date, words: [Str]) -> Line {
+  claim if succeeds { result.reading == after_shared(words).first() }
   claim if succeeds {
-    if result is some(event) { says_event(words, event) } else { after_shared(words).size == 1 }
+    if result.entry is some(entry) {
+      entry is :event(on, event) and on == date and says_event(words, event)
+    } else {
+      after_shared(words).size == 1
+    }
   }
 
   match words {
-    ["day", ..] => :day(try parse_day(words[1..]))
-    ["clean", ..] => :clean(parse_cleaning(words[1..]))
-    ["swap", name] => :swap(name)
+    ["day", ..] => parse_day(date, words[1..])
+    ["clean", ..] => Line { entry: :event(date, :clean(parse_cleaning(words[1..]))) }
+    ["swap", name] => Line { entry: :event(date, :swap(name)) }
     ["swap", ..] => fail SyntaxError.expected("one vessel to swap", none)
     [other, ..] => fail SyntaxError.expected("day, clean or swap", other)
     [] => fail SyntaxError.expected("day, clean or swap", none)
@@ -174,27 +176,22 @@ fn parse_limit(text: Str) -> Limit? {
 
 // scale=0.04 silt=0.02 biofilm=0.01 flows A1=210 A2=198.5
 // scale=0.04 silt=0.02 biofilm=0.01 shared 408.5 A1 A2
-fn parse_day(words: [Str]) -> Day? {
-  claim if succeeds and result is some(day) { says_day(words, day) }
+fn parse_day(date: Date, words: [Str]) -> Line {
+  claim if succeeds and result.entry is some(entry) {
+    entry is :event(_, :day(day)) and says_day(words, day)
+  }
 
-  form_at = find_form(words)
+  // Only the first of these words chooses the form, since a later one is a vessel's name.
+  form_at = words.find_where(word => word == "flows" or word == "shared")
     else fail SyntaxError.expected("the word flows or shared after the feed analysis", none)
   feed = parse_feed(words[..form_at])
   rest = words[form_at + 1..]
-  flows = if words[form_at] == "flows" { parse_flows(rest) } else { try parse_shared(rest) }
-  Day { feed, flows }
-}
+  if words[form_at] == "flows" {
+    return Line { entry: :event(date, :day(Day { feed, flows: parse_flows(rest) })) }
+  }
 
-// Only the first of these words chooses a day's form, since a later one is a vessel's name.
-fn find_form(words: [Str]) -> Int? {
-  words.find_where(word => word == "flows" or word == "shared")
-}
-
-// The word after `shared`, if this event is a day in that form.
-fn find_reading(words: [Str]) -> Str? {
-  ["day", ..] = words else return none
-  form_at = try find_form(words)
-  if words[form_at] == "shared" { words.get(form_at + 1) } else { none }
+  flows = parse_shared(rest) else return Line { reading: rest[0] }
+  Line { entry: :event(date, :day(Day { feed, flows })), reading: rest[0] }
 }
 
 fn parse_flows(words: [Str]) -> Map<Text, Flow> {
@@ -216,6 +213,8 @@ fn parse_flows(words: [Str]) -> Map<Text, Flow> {
 }
 
 // 600 A1 A2 A3
+//
+// Returns none if no vessel follows the reading.
 fn parse_shared(words: [Str]) -> Map<Text, Flow>? {
   claim if succeeds {
     if result is some(flows) { says_shared(words, flows) } else { words.size == 1 }

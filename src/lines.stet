@@ -24,7 +24,7 @@ pub fn lines_of(log: [u8]) -> List<[u8]> {
 // line and paragraph separators.
 fn is_line_break(c: Char) -> Bool { c is '\n'..='\r' | '\u{85}' | '\u{2028}' | '\u{2029}' }
 
-pub fn read_line(line: [u8]) -> Line {
+pub inline fn read_line(line: [u8]) -> Line {
   claim if succeeds {
     line.utf8() is some(text) and identical(result, parse_line(text))
   }

@@ -18,8 +18,10 @@ pub fn check_reading(line: Line, ledger: Ledger) {
   reading = line.reading else return
 
   // No vessel is named twice, so a word that the line goes on to name can only be the reading.
-  is_named = line.entry is some(:event(_, :day(day))) and day.flows.has(reading)
-  if ledger.vessels.has(reading) and not is_named { fail Problem.reading_or_name(reading) }
+  if ledger.vessels.has(reading)
+      and not (line.entry is some(:event(_, :day(day))) and day.flows.has(reading)) {
+    fail Problem.reading_or_name(reading)
+  }
 
   // The word is a true reading, so if it's the line's last, it's the vessels that are missing.
   if line.entry is none { fail Problem.syntax(:only_reading(reading)) }

@@ -100,7 +100,10 @@ pub fn Cursor.is_at_end(self) -> Bool { @lines_done >= @lines.size }
 
 // Applies the next line, and returns its entry if it has one. The caller has to stop at a mistake,
 // since every estimate after a skipped event would be wrong.
-pub fn Cursor.step(edit self) -> Entry? {
+//
+// This, `apply_line`, `read_line` and `parse_line` are inline so that an entry isn't moved up
+// through each of them, which costs a few percent on a log of short lines.
+pub inline fn Cursor.step(edit self) -> Entry? {
   spec before = old self
 
   require not @is_at_end()
@@ -133,7 +136,7 @@ pub fn Cursor.step(edit self) -> Entry? {
 pub fn Cursor.into_season(take self) -> Season { @season }
 
 // Returns the entry that it applied, or none if the line has none.
-fn apply_line(edit season: Season, line: [u8]) -> Entry? {
+inline fn apply_line(edit season: Season, line: [u8]) -> Entry? {
   // The report's date never goes backward.
   claim if old season.last_date is some(was) { season.last_date is some(now) and was <= now }
 
