@@ -16,9 +16,14 @@ pub const default_recent: RecentDates = 14
 // No list is longer than this, so no log has more lines.
 pub const most_lines = 1 << 48
 
-// With swaps in between, a vessel can gain more than a Deposit holds. The bound is never reached,
-// since a line adds under 2^63 mg, and a pace has under 2^9 dates of at most 2^48 lines each.
-pub type Gained = i128 where 0 <= it <= 1 << 120
+// With swaps in between, a vessel can gain more than a Deposit holds. But a line adds under 2^63 mg
+// of a kind, and a date has at most `most_lines` of them.
+const most_gained_on_a_date: i128 = i128(most_lines) << 63
+
+// This is never reached, since a pace has under 2^9 dates.
+const most_gained: i128 = most_gained_on_a_date << 9
+
+pub type Gained = i128 where 0 <= it <= most_gained
 
 pub data Gain { scale: Gained = 0, silt: Gained = 0, biofilm: Gained = 0 }
 
@@ -34,7 +39,7 @@ pub fn Gain.combined(self) -> i128 { @scale + @silt + @biofilm }
 
 fn Gain.plus(self, other: Gain) -> Gain {
   proved require max(@scale + other.scale, max(@silt + other.silt, @biofilm + other.biofilm))
-    <= 1 << 120
+    <= most_gained
 
   Gain { scale: @scale + other.scale, silt: @silt + other.silt, biofilm: @biofilm + other.biofilm }
 }
@@ -42,24 +47,31 @@ fn Gain.plus(self, other: Gain) -> Gain {
 // `gain` divided by `dates`. It's kept as a fraction, so that it's never rounded.
 pub data Pace { gain: Gain, dates: RecentDates }
 
+// A date on which a vessel was fed, and all that it gained on that date.
 data Feeding { date: Date, gain: Gain }
 
-// The last `recent` dates on which a vessel was fed, oldest first. `shares` is all that was added.
+// `latest` has a vessel's last `recent` feedings, oldest first. `shares` is all that was added.
 pub type Feedings {
   pub readonly recent: RecentDates,
-  dates: Deque<Feeding>,
+  latest: Deque<Feeding>,
   pub readonly shares: ProofOnly<List<Share>> = proof_only([]),
 }
   claim @shares.size <= most_lines
-  claim are_in_order(@shares)
-  claim summarizes(@dates.items(), @shares, @recent)
+  claim are_in_date_order(@shares)
+  claim masses_fit(@shares)
+  claim summarizes(@latest.items(), @shares, @recent)
 
-spec fn are_in_order(shares: [Share]) -> Bool {
+spec fn are_in_date_order(shares: [Share]) -> Bool {
   last = shares.last() else return true
   earlier = shares[..shares.size - 1]
-  are_in_order(earlier)
-    and (every share in earlier { share.date <= last.date })
-    and every kind: Kind { 0 <= last.mass(kind) <= Int.max_value() }
+  are_in_date_order(earlier) and every share in earlier { share.date <= last.date }
+}
+
+// Whether each share is one that a Deposit could hold.
+spec fn masses_fit(shares: [Share]) -> Bool {
+  every share in shares {
+    every kind: Kind { 0 <= share.mass(kind) <= Int.max_value() }
+  }
 }
 
 spec fn summarizes(feedings: [Feeding], shares: [Share], recent: Int) -> Bool {
@@ -74,7 +86,7 @@ spec fn summarizes(feedings: [Feeding], shares: [Share], recent: Int) -> Bool {
 pub fn Feedings.new(recent: RecentDates) -> Feedings {
   claim result.recent == recent and result.shares.is_empty()
 
-  Feedings { recent, dates: Deque() }
+  Feedings { recent, latest: Deque() }
 }
 
 // Adds the vessel's share of a `day` line that fed it.
@@ -91,20 +103,20 @@ pub fn Feedings.add(edit self, date: Date, share: Deposit) {
   )
 
   gain = Gain { scale: share.scale, silt: share.silt, biofilm: share.biofilm }
-  if edit @dates.last() is some(last) and last.date == date {
+  if edit @latest.last() is some(last) and last.date == date {
     last.gain = last.gain.plus(gain)
     return
   }
 
-  if @dates.size == @recent { @dates.pop_front() }
-  @dates.push_back(Feeding { date, gain })
+  if @latest.size == @recent { @latest.pop_front() }
+  @latest.push_back(Feeding { date, gain })
 }
 
-pub fn Feedings.last_date(self) -> Date? {
+pub fn Feedings.last_fed(self) -> Date? {
   claim result == @shares.last()?.date
 
   proof dates_rise(@shares)
-  @dates.last()?.date
+  @latest.last()?.date
 }
 
 // Returns none for a vessel that was never fed.
@@ -115,19 +127,19 @@ pub fn Feedings.pace(self) -> Pace? {
       and every kind: Kind { pace.gain.mass(kind) == recent_gain(@shares, @recent, kind) }
   }
 
-  if @dates.is_empty() { return none }
+  if @latest.is_empty() { return none }
 
   var gain = Gain {}
-  for at, feeding in @dates {
+  for at, feeding in @latest {
     invariant every kind: Kind {
       gain.mass(kind)
           == recent_dates(@shares, @recent)[..at].sum(date => gain_on(@shares, date, kind))
-        and gain.mass(kind) <= at * (1 << 111)
+        and gain.mass(kind) <= at * most_gained_on_a_date
     }
 
     proof gain_is_bounded(@shares, feeding.date)
     gain = gain.plus(feeding.gain)
   }
 
-  Pace { gain, dates: @dates.size }
+  Pace { gain, dates: @latest.size }
 }

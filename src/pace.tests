@@ -2,7 +2,7 @@ fn january(day: Int) -> Date { Date.of(2027, 1, day) else panic("January has tha
 
 test "a vessel that was never fed has no pace" {
   expect Feedings(14).pace() is none
-  expect Feedings(14).last_date() is none
+  expect Feedings(14).last_fed() is none
 }
 
 test "a pace goes by the last few dates, however far apart they are" {
@@ -13,7 +13,7 @@ test "a pace goes by the last few dates, however far apart they are" {
   feedings.add(january(2), Deposit { scale: 1, silt: 2, biofilm: 3 })
   feedings.add(january(30), Deposit {})
   expect feedings.pace() == Pace { gain: Gain { scale: 1, silt: 2, biofilm: 3 }, dates: 2 }
-  expect feedings.last_date() == january(30)
+  expect feedings.last_fed() == january(30)
 }
 
 test "several lines on one date are one date, with all their gains" {

@@ -26,7 +26,7 @@ pub data VesselPlan { name: Text, forecast: Forecast, last_fed: Date? }
 // forecast's date, and then in the train's order.
 pub data Plan { as_of: Date, end: Date, vessels: List<VesselPlan> }
 
-const last_date = Date { year: 9999, month: 12, day: 31 }
+const end_of_calendar = Date { year: 9999, month: 12, day: 31 }
 
 // Returns none if no limit is in force, or the log had no event.
 pub fn plan(trends: Trends, days: PlanDays) -> Plan? {
@@ -62,14 +62,14 @@ pub fn plan(trends: Trends, days: PlanDays) -> Plan? {
 
   limits = try trends.season.limits
   as_of = try trends.season.last_date
-  end = as_of.plus_days(days) else last_date
+  end = as_of.plus_days(days) else end_of_calendar
 
   var vessels = List<VesselPlan>()
   for name, _ in trends.season.ledger.vessels {
     vessels.push(VesselPlan {
       name,
       forecast: forecast(trends, name, limits, as_of, end),
-      last_fed: trends.feedings.get(name)?.last_date(),
+      last_fed: trends.feedings.get(name)?.last_fed(),
     })
   }
 

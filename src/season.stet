@@ -14,7 +14,8 @@ import ./history {
 }
 import ./ledger { Ledger }
 
-// Where a log ends up. `limits` is none if no limit is left, and `last_date` if it had no events.
+// Where a log ends up. `limits` is none if no limit is left. `last_date` is the date of the last
+// event of any kind, or none if there was no event.
 pub data Season { ledger: Ledger, limits: Limits? = none, last_date: Date? = none }
 
 spec fn Season.limit_on(self, measure: Measure) -> Limit? {

@@ -29,10 +29,10 @@ pub type Trends {
   pub readonly entries: ProofOnly<List<Entry>>,
 }
   claim @season.results_from(@entries)
-  claim are_runs_of(@due_since, @season, @entries)
+  claim is_due_since_of(@due_since, @season, @entries)
   claim are_feedings_of(@feedings, @entries, @recent)
 
-spec fn are_runs_of(due_since: DueSince, season: Season, entries: [Entry]) -> Bool {
+spec fn is_due_since_of(due_since: DueSince, season: Season, entries: [Entry]) -> Bool {
   every name: Text {
     due_since.get(name) == due_since_after(entries, name)
       and due_since.has(name) == season.is_due(name)
@@ -64,7 +64,7 @@ pub fn replay_trends(log: [u8], recent: RecentDates) -> Trends {
   var due_since = DueSince(), feedings = Map<Text, Feedings>()
   while not cursor.is_at_end() {
     invariant identical(cursor.lines, lines) and cursor.is_sound()
-    invariant are_runs_of(due_since, cursor.season, cursor.entries)
+    invariant is_due_since_of(due_since, cursor.season, cursor.entries)
     invariant are_feedings_of(feedings, cursor.entries, recent)
     invariant cursor.season.last_date is not none or every name: Text {
       every kind: Kind { cursor.season.ledger.held(name, kind) == 0 }
@@ -82,7 +82,7 @@ pub fn replay_trends(log: [u8], recent: RecentDates) -> Trends {
     entry = cursor.step() else continue
     proof others_are_unaffected(before.season, before.entries, entry, cursor.season)
     proof due_is_known(cursor.season, cursor.entries)
-    update_runs(edit due_since, cursor.season, entry)
+    update_due_since(edit due_since, cursor.season, entry)
     if entry is :event(date, :day(day)) { add_day(edit feedings, date, day, recent) }
   }
 
@@ -101,16 +101,17 @@ spec fn may_affect(entry: Entry, season: Season, name: Text) -> Bool {
   }
 }
 
-spec fn run_after(run: Date?, season: Season, name: Text) -> Date? {
-  if season.is_due(name) { run else season.last_date } else { none }
+// The date since which a vessel is due in this season, if it was `since` before the last entry.
+spec fn due_since_now(since: Date?, season: Season, name: Text) -> Date? {
+  if season.is_due(name) { since else season.last_date } else { none }
 }
 
 // `season` has just had `entry` applied. An event can only affect the vessels that it names.
-fn update_runs(edit due_since: DueSince, season: Season, entry: Entry) {
+fn update_due_since(edit due_since: DueSince, season: Season, entry: Entry) {
   claim every name: Text {
     due_since.get(name)
       == if season.last_date is not none and may_affect(entry, season, name) {
-        run_after((old due_since).get(name), season, name)
+        due_since_now((old due_since).get(name), season, name)
       } else {
         (old due_since).get(name)
       }
@@ -121,19 +122,19 @@ fn update_runs(edit due_since: DueSince, season: Season, entry: Entry) {
   match entry {
     :vessels(_) => {}
     :limits(_) => for name, _ in season.ledger.vessels {
-      update_run(edit due_since, season, name, date)
+      recheck_vessel(edit due_since, season, name, date)
     }
     :event(_, :day(day)) => for name, _ in day.flows {
-      update_run(edit due_since, season, name, date)
+      recheck_vessel(edit due_since, season, name, date)
     }
     :event(_, :clean(cleaning)) => for name in cleaning.vessels {
-      update_run(edit due_since, season, name, date)
+      recheck_vessel(edit due_since, season, name, date)
     }
-    :event(_, :swap(name)) => update_run(edit due_since, season, name, date)
+    :event(_, :swap(name)) => recheck_vessel(edit due_since, season, name, date)
   }
 }
 
-fn update_run(edit due_since: DueSince, season: Season, name: Str, date: Date) {
+fn recheck_vessel(edit due_since: DueSince, season: Season, name: Str, date: Date) {
   if season.reached_by(name).is_empty() {
     _ = due_since.swap_remove(name)
   } else if not due_since.has(name) {

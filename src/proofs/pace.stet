@@ -2,7 +2,7 @@ part of pace
 
 // No date's gain is more than all the lines could add, and a date with no line has none.
 proof fn gain_is_bounded(shares: [Share], date: Date) {
-  require are_in_order(shares)
+  require masses_fit(shares)
   decreases shares.size
   claim every kind: Kind {
     0 <= gain_on(shares, date, kind) <= shares.size * Int.max_value()
@@ -17,7 +17,7 @@ proof fn gain_is_bounded(shares: [Share], date: Date) {
 
 // The dates rise, up to that of the last line.
 proof fn dates_rise(shares: [Share]) {
-  require are_in_order(shares)
+  require are_in_date_order(shares)
   decreases shares.size
 
   spec dates = fed_dates(shares)

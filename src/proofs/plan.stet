@@ -4,7 +4,7 @@ import ../deposit { Kind }
 import ../entry { Entry }
 import ../history { mass_after, may_follow }
 import ../plan_rules { due_since_after, has_reached }
-import ../trends { run_is_known }
+import ../trends { due_since_is_known }
 
 spec fn Forecast.due_date(self) -> Date? {
   match self {
@@ -84,5 +84,5 @@ proof fn relief_only_helps(before: Trends, relief: Entry, after: Trends, name: T
     if has_reached(after.entries, name, measure) { has_reached(before.entries, name, measure) }
   }
 
-  run_is_known(before, name)
+  due_since_is_known(before, name)
 }

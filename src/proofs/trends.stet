@@ -28,8 +28,8 @@ proof fn due_is_known(season: Season, entries: [Entry]) {
   claim every name: Text { season.is_due(name) == is_due_after(entries, name) }
 }
 
-// A vessel that's due has a run, which began no later than the last event.
-pub proof fn run_is_known(trends: Trends, name: Text) {
+// A vessel that's due has been so since some date, which is no later than the last event's.
+pub proof fn due_since_is_known(trends: Trends, name: Text) {
   spec since = due_since_after(trends.entries, name)
 
   claim is_due_after(trends.entries, name) == (since is not none)
