@@ -1,4 +1,5 @@
-import ./filtration { Day, Feed, Flow }
+import ./filtration { Feed }
+import ./helpers { day_of }
 
 test "a limit is reached at its exact value" {
   limits = Limits { scale: 10, silt: 20, biofilm: 30, combined: 58 }
@@ -20,7 +21,6 @@ test "the kinds are combined without overflow" {
 test "due vessels are listed in the train's order" {
   var ledger = Ledger()
   for name in ["C", "B", "A"] { ledger.add_vessel(name) }
-  flows: List<(Text, Flow)> = [("A", 3), ("B", 1), ("C", 2)]
-  _ = ledger.record_day(Day { feed: Feed { silt: 1 }, flows: Map.of_pairs(flows) })
+  _ = ledger.record_day(day_of(Feed { silt: 1 }, [("A", 3), ("B", 1), ("C", 2)]))
   expect Limits { silt: 2000 }.due_vessels(ledger).keys() == ["C", "A"]
 }

@@ -63,6 +63,8 @@ test "a shared day is read as the flows line that lists its parts, in the same o
     ("100 C A B", "C=33.334 A=33.333 B=33.333"),
     ("0 A B", "A=0 B=0"),
     ("20 flows shared", "flows=10 shared=10"),
+    // Only a `vessels` line refuses = in a name. Here A=1 is read as a name and not as a flow, so
+    // that a replay will refuse the line, since no log can have added that vessel.
     ("2 2 A=1", "2=1 A=1=1"),
   )
   :day(day) = event_of("day {analysis} shared {metered}") else panic("it's a day")

@@ -1,6 +1,4 @@
-fn day_of(feed: Feed, take flows: List<(Text, Flow)>) -> Day {
-  Day { feed, flows: Map.of_pairs(flows) }
-}
+import ./helpers { day_of }
 
 fn split_of(day: Day) -> Split { day.split() else panic("the day is small") }
 

@@ -1,4 +1,5 @@
-import ./filtration { Feed, Flow }
+import ./filtration { Feed }
+import ./helpers { day_of }
 
 fn train_of(names: [Str]) -> Ledger {
   var ledger = Ledger()
@@ -14,10 +15,6 @@ test "vessels start clean, and keep their order" {
 }
 
 test "two vessels can't share a name" { expect train_of(["A", "A"]) fails :duplicate_vessel("A") }
-
-fn day_of(feed: Feed, take flows: List<(Text, Flow)>) -> Day {
-  Day { feed, flows: Map.of_pairs(flows) }
-}
 
 test "days build up in the vessels that had flow" {
   var ledger = train_of(["A", "B", "C"])

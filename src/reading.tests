@@ -1,10 +1,6 @@
+import ./helpers { message_of }
 import ./problem { LogError }
 import ./replay { replay }
-
-fn error_of(log: [u8]) -> Text {
-  _ = replay(log) catch e { return "{e}" }
-  "no error"
-}
 
 // Most of these could be a name or a reading, and four are the same number.
 const numerals: List<Text> = ["1", "1.0", "01", "1E0", "2.1", "0", "A"]
@@ -34,10 +30,10 @@ test "a shared line with two mistakes is refused for the one that's checked firs
     ("1 2", "2027-01-01 is earlier than the event before it"),
     ("1 2 2", `"2" is given twice`),
   )
-  expect error_of("vessels 1 2\n2027-01-02 swap 1\n{shared_day} {words}")
+  expect message_of("vessels 1 2\n2027-01-02 swap 1\n{shared_day} {words}")
     .starts_with("line 3: {message}")
-  expect error_of("vessels 1 2\n{shared_day} 1 Z").starts_with(`line 2: "1" names a vessel`)
-  expect error_of("vessels 1 2\n2027-01-01 day scale=1 silt=0 shared 1")
+  expect message_of("vessels 1 2\n{shared_day} 1 Z").starts_with(`line 2: "1" names a vessel`)
+  expect message_of("vessels 1 2\n2027-01-01 day scale=1 silt=0 shared 1")
     == "line 2: expected biofilm in the feed analysis"
 }
 
@@ -47,5 +43,5 @@ test "a true reading with no vessel after it is refused" {
     problem: :syntax(:only_reading("600")),
   }
 
-  expect error_of("vessels A\n{shared_day} 600") == "line 2: expected at least one vessel"
+  expect message_of("vessels A\n{shared_day} 600") == "line 2: expected at least one vessel"
 }

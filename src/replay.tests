@@ -1,11 +1,7 @@
 import time { Date }
 import ./deposit { Deposit }
 import ./due { Limits }
-
-fn error_of(log: [u8]) -> Text {
-  _ = replay(log) catch e { return "{e}" }
-  "no error"
-}
+import ./helpers { message_of }
 
 const sample = """
   vessels A B  # the first stage
@@ -43,7 +39,7 @@ test "each kind of event sets the date, and no event may come before it" {
   log = "vessels A\n2027-01-01 swap A\n2027-02-01 {each(events)}\n"
     + each("", "vessels B", "limits silt=1")
   expect replay(log).last_date == Date.of(2027, 2, 1)
-  expect error_of("{log}\n2027-01-31 {each(events)}")
+  expect message_of("{log}\n2027-01-31 {each(events)}")
     == "line 5: 2027-01-31 is earlier than the event before it, on 2027-02-01"
 }
 
@@ -61,7 +57,7 @@ test "a log that was saved on Windows reads the same" {
 
 test "a line that ends in a bare carriage return can't hide the next one" {
   day = "2027-01-01 day scale=1 silt=1 biofilm=0 flows A=1"
-  expect error_of("vessels A\nlimits silt=1\n{each("# note", "vessels B")}\r{day}\n")
+  expect message_of("vessels A\nlimits silt=1\n{each("# note", "vessels B")}\r{day}\n")
     == "line 3: the line has the line break U+000D inside it, where a line feed should be"
   expect replay(sample.replace("\n", each("\r\r\n", "\n\r"))) == replay(sample)
 }
@@ -73,14 +69,14 @@ test "a comment that ends in a word processor's line break can't hide the next l
 }
 
 test "a mistake is reported with its line" {
-  expect error_of("# note\n\nvessels") == "line 3: expected at least one vessel"
-  expect error_of("vessels A\nvessels A") == `line 2: there's already a vessel called "A"`
-  expect error_of("vessels A\n2027-01-01 swap a") == `line 2: there's no vessel called "a"`
-  expect error_of("vessels A\n2027-01-02 swap A\n2027-01-01 swap A")
+  expect message_of("# note\n\nvessels") == "line 3: expected at least one vessel"
+  expect message_of("vessels A\nvessels A") == `line 2: there's already a vessel called "A"`
+  expect message_of("vessels A\n2027-01-01 swap a") == `line 2: there's no vessel called "a"`
+  expect message_of("vessels A\n2027-01-02 swap A\n2027-01-01 swap A")
     == "line 3: 2027-01-01 is earlier than the event before it, on 2027-01-02"
-  expect error_of("vessels A\n2027-01-01 day scale=1e9 silt=0 biofilm=0 flows A=1e9")
+  expect message_of("vessels A\n2027-01-01 day scale=1e9 silt=0 biofilm=0 flows A=1e9")
     == "line 2: the day's flow or the train's deposit is too large to count"
-  expect error_of(['\n', 0xff]) == "line 2: the line isn't UTF-8"
+  expect message_of(['\n', 0xff]) == "line 2: the line isn't UTF-8"
 }
 
 test "a damaged log is either replayed or refused at one of its lines" (position: u16, byte: u8?) {

@@ -1,6 +1,7 @@
 // Writes a generated season as a log, replays it, and compares the report with a plain model's.
 // The model follows README.md and NOTES.md, and calls nothing of the library's.
 import time { Date }
+import ./helpers { error_of, message_of }
 import ./pace { RecentDates }
 import ./plan { PlanDays, plan }
 import ./replay { replay }
@@ -226,10 +227,8 @@ fn Model.report(self) -> List<Text> {
     for i, mass in masses { totals[i] += mass }
     rows.push("{name} {masses[0]} {masses[1]} {masses[2]} {masses[3]}")
 
-    reached = [0, 1, 2, 3].filter(i => @limits[i] is some(limit) and masses[i] >= limit)
-    if not reached.is_empty() {
-      due.push("{name} {reached.map(i => measure_names[i]).join(", ")}")
-    }
+    reached = @limits_reached(@masses[vessel], 1)
+    if not reached.is_empty() { due.push("{name} {reached}") }
   }
 
   rows.push("whole train {totals[0]} {totals[1]} {totals[2]} {totals[3]}")
@@ -397,12 +396,8 @@ test "a season stops at its first mistake" (steps: List<(Step, DaysLater)>) {
     for date in [model.date_in(days_later), model.date_in(-1 - days_later)] {
       if not step.can_be_written() { continue }
       mistake = model.mistake(step, date) else continue
-      _ = replay(model.log + step.line(date) + "a later mistake\n") catch e {
-        expect "{e}" == "line {model.log.count("\n") + 1}: {mistake}"
-        continue
-      }
-
-      panic("the log was accepted")
+      expect message_of(model.log + step.line(date) + "a later mistake\n")
+        == "line {model.log.count("\n") + 1}: {mistake}"
     }
 
     model.advance(step, days_later)
@@ -435,12 +430,7 @@ test "a line break that isn't a line feed is refused, and never hides what follo
   next_line = hidden.line(Model {}.date_in(0))
   for line_break in white_space.filter(c => c != '\n' and not is_gap(c)) {
     for line in ["#", "# note", "vessels C", "limits silt=1 # note "] {
-      _ = replay("{log}{line}{line_break}{next_line}") catch e {
-        expect e.line_number == line_number
-        continue
-      }
-
-      panic("the log was accepted")
+      expect error_of("{log}{line}{line_break}{next_line}").line_number == line_number
     }
   }
 }
@@ -457,12 +447,7 @@ test "a day or a limit that's joined onto any other line is refused, and never l
   var upper = ""
   for index, line in log.lines() {
     for gap in ["", " "] {
-      _ = replay("{upper}{line}{gap}{next_line}") catch e {
-        expect e.line_number == index + 1
-        continue
-      }
-
-      panic("the log was accepted")
+      expect error_of("{upper}{line}{gap}{next_line}").line_number == index + 1
     }
 
     upper += "{line}\n"
@@ -489,12 +474,7 @@ test "a comment changes nothing, unless it could be a name and is refused" (
   for digit in 0..=9 {
     expect replay("{log}\n #{digit}{note}") == expected
     if log.is_empty() or log.ends_with("# nothing happened") { continue }
-    _ = replay("{log} #{digit}{note}") catch e {
-      expect e.line_number == log.count("\n") + 1
-      continue
-    }
-
-    panic("the log was accepted")
+    expect error_of("{log} #{digit}{note}").line_number == log.count("\n") + 1
   }
 }
 
@@ -509,12 +489,8 @@ test "a stretch of zero bytes is refused at the line where it starts" (
   for at in start..min(start + 1 + length, log.size) { log[at] = 0 }
 
   line_number = log[..start].count(byte => byte == '\n') + 1
-  _ = replay(log) catch e {
-    expect "{e}" == "line {line_number}: the line has a zero byte in it, so the log may be damaged"
-    return
-  }
-
-  panic("the log was accepted")
+  expect message_of(log)
+    == "line {line_number}: the line has a zero byte in it, so the log may be damaged"
 }
 
 test "a plan accepts and refuses the same damaged logs as a replay" (
