@@ -1,3 +1,7 @@
+import ./model { DaysLater, Liters, Model, Step, Vessel, plain_lines }
+import ./pace { RecentDates }
+import ./replay { replay }
+import ./report { plan_report, report }
 import ./trends { replay_trends }
 
 // Each cubic meter leaves 1 mg of scale.
@@ -57,4 +61,71 @@ test "a date's gains count in full, even if swaps let them pass an Int" {
     == :due_on(date("2027-01-03"), [:combined])
   expect plan_of("{log}limits combined=9000000000000000001", 9).vessels[0].forecast
     == :due_on(date("2027-01-04"), [:combined])
+}
+
+type FewDays = Int where 1 <= it <= 60
+type FewDates = Int where 1 <= it <= 4
+
+fn expect_plans_match(steps: [(Step, DaysLater)], days: PlanDays, recent: RecentDates) {
+  var model = Model {}
+  for (step, days_later) in steps {
+    model.advance(step, days_later)
+    trends = replay_trends(model.log, recent)
+    printed = plan_report(plan(trends, days))
+    expect plain_lines(printed) == model.plan(days, recent)
+    expect report(trends.season) == report(replay(model.log))
+  }
+}
+
+test "a season's plan matches a plain model's after each step" (
+  steps: List<(Step, DaysLater)>,
+  days: FewDays,
+  recent: FewDates,
+) {
+  expect_plans_match(steps, days, recent)
+}
+
+type Digit = Int where 0 <= it <= 9
+
+// Most generated seasons are far from their limits, and seldom feed a vessel twice on a date. In
+// this one, each step comes with a day that leaves a few milligrams, on the same date or the next.
+test "a busy season's plan matches the model's too" (
+  rounds: List<([Digit; 4], Bool, Step?)>,
+  recent: FewDates,
+) {
+  var steps: List<(Step, DaysLater)> = [(:limits([:set(30), :set(20), :unnamed, :set(55)]), 0)]
+  for (liters, is_next_date, other) in rounds {
+    flows: List<(Vessel, Liters)> = [(0, liters[0]), (1, liters[1]), (2, liters[2]), (3, liters[3])]
+    steps.push((:day([1_000_000, 650_000, 200_000], flows), if is_next_date { 1 } else { 0 }))
+    if other is some(step) { steps.push((step, 0)) }
+  }
+
+  expect_plans_match(steps, 10, recent)
+}
+
+// The date since which or on which each vessel is due, for those that have one.
+fn due_dates(log: Str, recent: RecentDates) -> Map<Text, Date> {
+  var dates = Map<Text, Date>()
+  planned = plan(replay_trends(log, recent), 3650) else return dates
+  for vessel in planned.vessels {
+    if vessel.forecast is :due_since(date, _) | :due_on(date, _) { dates[vessel.name] = date }
+  }
+
+  dates
+}
+
+test "logging a cleaning or a swap never brings a due date forward" (
+  steps: List<(Step, DaysLater)>,
+  recent: FewDates,
+) {
+  var model = Model {}
+  for (step, days_later) in steps {
+    before = due_dates(model.log, recent)
+    model.advance(step, days_later)
+    if step is not :clean(_, _, _, _) | :swap(_) { continue }
+
+    for name, date in due_dates(model.log, recent) {
+      expect before.get(name) is some(was) and was <= date
+    }
+  }
 }

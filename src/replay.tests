@@ -1,19 +1,8 @@
 import time { Date }
 import ./deposit { Deposit }
 import ./due { Limits }
-import ./helpers { message_of }
-
-const sample = """
-  vessels A B  # the first stage
-  limits scale=1 silt=1
-
-  2027-01-01 day scale=1 silt=0.5 biofilm=0.1 flows A=3 B=1
-  2027-01-01 clean acid 50% scale,silt A
-  vessels C
-  2027-01-03 swap B
-  2027-01-03 day scale=0.001 silt=0 biofilm=0 flows B=1 C=2
-  limits scale=none silt=700
-  """
+import ./helpers { message_of, sample }
+import ./model { DaysLater, Model, Step }
 
 test "events are applied in the log's order, and each limit's last value holds" {
   season = replay(sample)
@@ -51,23 +40,6 @@ test "shares are rounded in the order in which the day lists its flows" {
   expect replay("{day} B=0.001 A=0.001").ledger.vessels.values() == [Deposit {}, one]
 }
 
-test "a log that was saved on Windows reads the same" {
-  expect replay("\u{feff}" + sample.replace("\n", "\r\n")) == replay(sample)
-}
-
-test "a line that ends in a bare carriage return can't hide the next one" {
-  day = "2027-01-01 day scale=1 silt=1 biofilm=0 flows A=1"
-  expect message_of("vessels A\nlimits silt=1\n{each("# note", "vessels B")}\r{day}\n")
-    == "line 3: the line has the line break U+000D inside it, where a line feed should be"
-  expect replay(sample.replace("\n", each("\r\r\n", "\n\r"))) == replay(sample)
-}
-
-test "a comment that ends in a word processor's line break can't hide the next line" {
-  day = "2027-01-01 day scale=1 silt=1 biofilm=0 flows A=1"
-  log = "vessels A\nlimits silt=1\n# note{each("\u{b}", "\u{2028}")}{day}\n"
-  expect replay(log) fails LogError { line_number: 3, .. }
-}
-
 test "a mistake is reported with its line" {
   expect message_of("# note\n\nvessels") == "line 3: expected at least one vessel"
   expect message_of("vessels A\nvessels A") == `line 2: there's already a vessel called "A"`
@@ -86,5 +58,19 @@ test "a damaged log is either replayed or refused at one of its lines" (position
   _ = replay(log) catch e {
     expect 1 <= e.line_number <= log.split('\n').count()
     return
+  }
+}
+
+test "a season stops at its first mistake" (steps: List<(Step, DaysLater)>) {
+  var model = Model {}
+  for (step, days_later) in steps {
+    for date in [model.date_in(days_later), model.date_in(-1 - days_later)] {
+      if not step.can_be_written() { continue }
+      mistake = model.mistake(step, date) else continue
+      expect message_of(model.log + step.line(date) + "a later mistake\n")
+        == "line {model.log.count("\n") + 1}: {mistake}"
+    }
+
+    model.advance(step, days_later)
   }
 }

@@ -1,4 +1,6 @@
+import ./model { DaysLater, Step, log_of }
 import ./pace { Gain, Pace }
+import ./report { report }
 
 // Each cubic meter leaves 1 mg of scale and 1 of silt.
 const feed = "day scale=0.001 silt=0.001 biofilm=0 flows"
@@ -48,4 +50,16 @@ test "only a flow above 0 feeds a vessel, and a cleaning or a swap leaves its pa
   expect feedings["A"].last_fed() == Date.of(2027, 1, 2)
   expect feedings["B"].pace() == Pace { gain: Gain { scale: 5, silt: 5 }, dates: 2 }
   expect not feedings.has("C")
+}
+
+test "a plan accepts and refuses the same damaged logs as a replay" (
+  steps: List<(Step, DaysLater)>,
+  position: u16,
+  byte: u8,
+) {
+  var log = copy "{log_of(steps)}\n".bytes
+  log[Int(position) % log.size] = byte
+  plain = report(replay(log)) catch e { "{e}" }
+  planned = report(replay_trends(log, 14).season) catch e { "{e}" }
+  expect planned == plain
 }
