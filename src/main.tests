@@ -22,50 +22,68 @@ fn with_tool(scene: fn()) {
   scenarios.run(main, autostart: false, files: [("season.log", example.utf8_lossy())], scene)
 }
 
-test "the example, from a file or from standard input" with scenarios {
+fn expect_output(arguments: Str, log: Str, stdout: Str) {
   with_tool(() => {
-    expected = CommandResult { stdout: example_report }
-    expect run_command("season.log") == expected
-    expect run_command("", input: example.utf8_lossy()) == expected
-    expect run_command("-", input: example.utf8_lossy()) == expected
+    expect run_command(arguments, input: log) == CommandResult { stdout }
   })
+}
+
+// The log is refused in the same way with a plan and without.
+fn expect_refusal(log: Str, message: Str) {
+  with_tool(() => {
+    for arguments in ["", "--plan 30"] {
+      expect run_command(arguments, input: log)
+        == CommandResult { exit_code: 1, stderr: "foulant: {message}\n" }
+    }
+  })
+}
+
+// The command can't start, though its standard input is a good log.
+fn expect_usage_error(arguments: Str, message: Str) {
+  with_tool(() => {
+    expect run_command(arguments, input: "vessels A\nlimits scale=8000\n{one_day}")
+      == CommandResult { exit_code: 2, stderr: "foulant: {message}\n" }
+  })
+}
+
+const analysis = "scale=0.04 silt=0.02 biofilm=0.01"
+const day = "2027-01-04 day {analysis}"
+const one_day = "{day} flows A=210 B=180\n"
+
+test "the example, from a file or from standard input" with scenarios {
+  expect_output("season.log", "", example_report)
+  expect_output(each("", "-"), example.utf8_lossy(), example_report)
 }
 
 test "having no limits isn't reported as having no vessel due" with scenarios {
   with_tool(() => {
     expect run_command("", input: "vessels A\nlimits silt=1").stdout
       .ends_with("\nNo vessel is due for cleaning.\n")
-    expect run_command("", input: "").stdout == """
-      Estimated deposits in mg, before any event
-
-      vessel       scale  silt  biofilm  combined
-      whole train      0     0        0         0
-
-      The log sets no limits, so it can't say which vessels are due.
-
-      """
   })
+
+  stdout = """
+    Estimated deposits in mg, before any event
+
+    vessel       scale  silt  biofilm  combined
+    whole train      0     0        0         0
+
+    The log sets no limits, so it can't say which vessels are due.
+
+    """
+  expect_output("", "", stdout)
 }
 
 test "a log with a mistake prints no estimates" with scenarios {
-  with_tool(() => {
-    expect run_command("", input: "vessels A\n2027-01-01 swap B\n")
-      == CommandResult { exit_code: 1, stderr: "foulant: line 2: there's no vessel called \"B\"\n" }
-  })
+  expect_refusal("vessels A\n2027-01-01 swap B\n", `line 2: there's no vessel called "B"`)
 }
 
 test "a log that's missing" with scenarios {
-  with_tool(() => {
-    expect run_command("x")
-      == CommandResult { exit_code: 2, stderr: "foulant: \"x\": no such file or folder\n" }
-  })
+  expect_usage_error("x", `"x": no such file or folder`)
 }
 
 test "a second log is refused, and not ignored" with scenarios {
-  with_tool(() => {
-    stderr = "foulant: too many arguments for [LOG]: expected at most 1 (see --help)\n"
-    expect run_command("season.log season.log") == CommandResult { exit_code: 2, stderr }
-  })
+  message = "too many arguments for [LOG]: expected at most 1 (see --help)"
+  expect_usage_error("season.log season.log", message)
 }
 
 test "a vessel's name can't send control codes to the terminal" with scenarios {
@@ -80,10 +98,8 @@ test "a vessel's name can't send control codes to the terminal" with scenarios {
   })
 }
 
-const one_day = "2027-01-04 day scale=0.04 silt=0.02 biofilm=0.01 flows A=210 B=180\n"
-
 // What the command prints for a log whose only event is `one_day`.
-fn one_day_report(due_list: Str) -> CommandResult {
+fn one_day_report(due_list: Str) -> Text {
   estimates = """
     Estimated deposits in mg, as of 2027-01-04
 
@@ -92,48 +108,37 @@ fn one_day_report(due_list: Str) -> CommandResult {
     B             7200  3600     1800     12600
     whole train  15600  7800     3900     27300
     """
-  CommandResult { stdout: "{estimates}\n\n{due_list}\n" }
+  "{estimates}\n\n{due_list}\n"
 }
 
 const due_heading = "Due for cleaning, with the limits reached:"
 
 test "a limits line keeps the limits that it doesn't name" with scenarios {
-  with_tool(() => {
-    expect run_command("", input: "vessels A B\nlimits scale=8000\nlimits silt=9000\n{one_day}")
-      == one_day_report("{due_heading}\nA  scale")
+  log = "vessels A B\nlimits scale=8000\nlimits silt=9000\n{one_day}"
+  expect_output("", log, one_day_report("{due_heading}\nA  scale"))
 
-    raised = "vessels A B\nlimits scale=7000 silt=3600\n{one_day}limits scale=8400\n"
-    expect run_command("", input: raised)
-      == one_day_report("{due_heading}\nA  scale, silt\nB  silt")
-  })
+  raised = "vessels A B\nlimits scale=7000 silt=3600\n{one_day}limits scale=8400\n"
+  expect_output("", raised, one_day_report("{due_heading}\nA  scale, silt\nB  silt"))
 }
 
 test "none removes a limit, even one that isn't set" with scenarios {
-  with_tool(() => {
-    log = "vessels A B\nlimits scale=7000 combined=14700\n{one_day}"
-    expect run_command("", input: "{log}limits scale=none silt=4000 biofilm=none\n")
-      == one_day_report("{due_heading}\nA  silt, combined")
-  })
+  log = "vessels A B\nlimits scale=7000 combined=14700\n{one_day}"
+    + "limits scale=none silt=4000 biofilm=none\n"
+  expect_output("", log, one_day_report("{due_heading}\nA  silt, combined"))
 }
 
 test "having no limit left isn't reported as having no vessel due" with scenarios {
-  with_tool(() => {
-    expected = one_day_report("The log sets no limits, so it can't say which vessels are due.")
-    log = "vessels A B\nlimits scale=7000\nlimits silt=1\n{one_day}"
-    expect run_command("", input: "{log}limits silt=none\nlimits scale=none\n") == expected
-    expect run_command("", input: "vessels A B\nlimits silt=none\n{one_day}") == expected
-  })
+  stdout = one_day_report("The log sets no limits, so it can't say which vessels are due.")
+  log = "vessels A B\nlimits scale=7000\nlimits silt=1\n{one_day}"
+  expect_output("", "{log}limits silt=none\nlimits scale=none\n", stdout)
+  expect_output("", "vessels A B\nlimits silt=none\n{one_day}", stdout)
 }
 
 test "a vessel called #2 is refused, and doesn't vanish" with scenarios {
-  with_tool(() => {
-    day = "2027-01-04 day scale=0.04 silt=0.02 biofilm=0.01 flows A=100 #2=300"
-    advice = "a name can't start with #, and a comment here needs a space after the #"
-    expect run_command("", input: "vessels A #2 #3\nlimits scale=8000\n{day} #3=300\n")
-      == CommandResult { exit_code: 1, stderr: "foulant: line 1: found \"#2\", but {advice}\n" }
-    expect run_command("", input: "vessels A\nlimits scale=8000\n{day}\n")
-      == CommandResult { exit_code: 1, stderr: "foulant: line 3: found \"#2=300\", but {advice}\n" }
-  })
+  rest = "limits scale=8000\n{day} flows A=100 #2=300"
+  advice = "a name can't start with #, and a comment here needs a space after the #"
+  expect_refusal("vessels A #2 #3\n{rest} #3=300\n", "line 1: found \"#2\", but {advice}")
+  expect_refusal("vessels A\n{rest}\n", "line 3: found \"#2=300\", but {advice}")
 }
 
 test "every other comment stays a comment, and PV#2 is a good name" with scenarios {
@@ -141,7 +146,7 @@ test "every other comment stays a comment, and PV#2 is a good name" with scenari
     vessels A PV#2 # rack #1
     limits scale=7200
       #2027-01-03 day scale=1 silt=1 biofilm=1 flows A=1
-    2027-01-04 day scale=0.04 silt=0.02 biofilm=0.01 flows A=210 PV#2=180
+    2027-01-04 day {analysis} flows A=210 PV#2=180
     2027-01-05 swap A #worn #2
 
     """
@@ -157,17 +162,12 @@ test "every other comment stays a comment, and PV#2 is a good name" with scenari
     PV#2  scale
 
     """
-  with_tool(() => {
-    expect run_command("", input: log) == CommandResult { stdout }
-  })
+  expect_output("", log, stdout)
 }
 
 test "a stretch of zero bytes in a comment can't hide a day" with scenarios {
-  with_tool(() => {
-    log = "vessels A B\nlimits scale=8000\n# note{"\u{0}".repeat(8)} A=210 B=180\n"
-    stderr = "foulant: line 3: the line has a zero byte in it, so the log may be damaged\n"
-    expect run_command("", input: log) == CommandResult { exit_code: 1, stderr }
-  })
+  log = "vessels A B\nlimits scale=8000\n# note{"\u{0}".repeat(8)} A=210 B=180\n"
+  expect_refusal(log, "line 3: the line has a zero byte in it, so the log may be damaged")
 }
 
 const example_plan = """
@@ -179,17 +179,9 @@ const example_plan = """
   """
 
 test "the example's plan follows its usual report" with scenarios {
-  with_tool(() => {
-    expected = CommandResult { stdout: "{example_report}\n{example_plan}" }
-    expect run_command("--plan 30 season.log") == expected
-    expect run_command("--plan 30", input: example.utf8_lossy()) == expected
-  })
-}
-
-fn expect_output(arguments: Str, log: Str, stdout: Str) {
-  with_tool(() => {
-    expect run_command(arguments, input: log) == CommandResult { stdout }
-  })
+  stdout = "{example_report}\n{example_plan}"
+  expect_output("--plan 30 season.log", "", stdout)
+  expect_output("--plan 30", example.utf8_lossy(), stdout)
 }
 
 test "a plan counts a leap day, and doesn't round a pace" with scenarios {
@@ -337,7 +329,7 @@ test "a plan says when a vessel was last fed, or that it never was" with scenari
     vessels Spare A B
     limits biofilm=9000
     2027-12-20 day scale=0.04 silt=0.02 biofilm=0 flows A=100 Spare=0
-    2027-12-21 day scale=0.04 silt=0.02 biofilm=0.01 flows B=200
+    2027-12-21 day {analysis} flows B=200
     2027-12-30 clean biocide 50% biofilm B
 
     """
@@ -364,7 +356,7 @@ test "a plan says when a vessel was last fed, or that it never was" with scenari
 test "a log with no limit has no plan" with scenarios {
   log = """
     vessels A
-    2027-01-04 day scale=0.04 silt=0.02 biofilm=0.01 flows A=100
+    2027-01-04 day {analysis} flows A=100
 
     """
   stdout = """
@@ -392,17 +384,12 @@ test "a wrong --plan or --recent is refused" with scenarios {
     ("--recent 14", "--recent needs --plan"),
     ("--plan 0 --plan 30", "--plan was given twice"),
   )
-  with_tool(() => {
-    expect run_command(arguments, input: "vessels A\nlimits scale=8000\n{one_day}")
-      == CommandResult { exit_code: 2, stderr: "foulant: {message} (see --help)\n" }
-  })
+  expect_usage_error(arguments, "{message} (see --help)")
 }
 
 test "a log with a mistake prints no plan" with scenarios {
-  with_tool(() => {
-    expect run_command("--plan 30", input: "vessels A\nlimits silt=1\n2027-01-01 swap B\n")
-      == CommandResult { exit_code: 1, stderr: "foulant: line 3: there's no vessel called \"B\"\n" }
-  })
+  log = "vessels A\nlimits silt=1\n2027-01-01 swap B\n"
+  expect_refusal(log, `line 3: there's no vessel called "B"`)
 }
 
 test "a vessel's name can't send control codes through the plan" with scenarios {
@@ -417,7 +404,7 @@ test "a shared flow is divided among the vessels that it names" with scenarios {
   log = """
     vessels A1 A2 A3 A4
     limits scale=8000
-    2027-01-04 day scale=0.04 silt=0.02 biofilm=0.01 shared 600 A1 A2 A3
+    2027-01-04 day {analysis} shared 600 A1 A2 A3
 
     """
   stdout = """
@@ -443,10 +430,10 @@ test "both forms of a day may be mixed, even on one date" with scenarios {
   log = """
     vessels A1 A2 B1
     limits scale=50000
-    2027-01-04 day scale=0.04 silt=0.02 biofilm=0.01 shared 421 A1 A2  # first stage
+    2027-01-04 day {analysis} shared 421 A1 A2  # first stage
     2027-01-04 day scale=0.1 silt=0.01 biofilm=0 shared 180.5 B1
-    2027-01-05 day scale=0.04 silt=0.02 biofilm=0.01 flows A1=200 A2=100
-    2027-01-05 day scale=0.04 silt=0.02 biofilm=0.01 shared 100 A2 B1
+    2027-01-05 day {analysis} flows A1=200 A2=100
+    2027-01-05 day {analysis} shared 100 A2 B1
 
     """
   stdout = """
@@ -494,8 +481,8 @@ test "shared 0 feeds no vessel, and doesn't count toward a pace" with scenarios 
   log = """
     vessels A B C
     limits scale=10000
-    2027-01-04 day scale=0.04 silt=0.02 biofilm=0.01 shared 100 A B
-    2027-01-05 day scale=0.04 silt=0.02 biofilm=0.01 shared 0 A B C
+    2027-01-04 day {analysis} shared 100 A B
+    2027-01-05 day {analysis} shared 0 A B C
 
     """
   stdout = """
@@ -521,8 +508,8 @@ test "shared 0 feeds no vessel, and doesn't count toward a pace" with scenarios 
 test "vessels may be called shared and flows, in either form" with scenarios {
   log = """
     vessels shared flows
-    2027-01-04 day scale=0.04 silt=0.02 biofilm=0.01 shared 20 flows shared
-    2027-01-05 day scale=0.04 silt=0.02 biofilm=0.01 flows shared=5
+    2027-01-04 day {analysis} shared 20 flows shared
+    2027-01-05 day {analysis} flows shared=5
 
     """
   stdout = """
@@ -540,40 +527,25 @@ test "vessels may be called shared and flows, in either form" with scenarios {
 }
 
 test "a shared line with a mistake is refused at its number" with scenarios {
-  day = "day scale=0.04 silt=0.02 biofilm=0.01 shared"
   (lines, message) = each(
-    ("2027-01-04 {day} 600 A1 A2 A1", `line 2: "A1" is given twice`),
+    ("{day} shared 600 A1 A2 A1", `line 2: "A1" is given twice`),
     (
-      "2027-01-04 {day} 600 A1 A2\n2027-01-05 {day} A1 A2",
+      "{day} shared 600 A1 A2\n2027-01-05 day {analysis} shared A1 A2",
       `line 3: expected cubic meters, 0 or more, with up to 3 decimals, but found "A1"`,
     ),
-    ("\n2027-01-04 {day} 600", "line 3: expected at least one vessel"),
-    ("2027-01-04 {day} 600 A1 B1", `line 2: there's no vessel called "B1"`),
-    ("2027-01-04 {day} 0 A1 B1", `line 2: there's no vessel called "B1"`),
+    ("\n{day} shared 600", "line 3: expected at least one vessel"),
+    ("{day} shared 600 A1 B1", `line 2: there's no vessel called "B1"`),
+    ("{day} shared 0 A1 B1", `line 2: there's no vessel called "B1"`),
   )
-  with_tool(() => {
-    expect run_command(each("", "--plan 30"), input: "vessels A1 A2\n{lines}\n")
-      == CommandResult { exit_code: 1, stderr: "foulant: {message}\n" }
-  })
-}
-
-const metered_day = "2027-01-04 day scale=0.04 silt=0.02 biofilm=0.01 shared"
-
-fn expect_refusal(log: Str, message: Str) {
-  with_tool(() => {
-    for arguments in ["", "--plan 30"] {
-      expect run_command(arguments, input: log)
-        == CommandResult { exit_code: 1, stderr: "foulant: {message}\n" }
-    }
-  })
+  expect_refusal("vessels A1 A2\n{lines}\n", message)
 }
 
 test "a forgotten reading is refused, though vessels have numbers for names" with scenarios {
   (train, lines, line_number, word) = each(
-    ("101 102 103", "{metered_day} 101 102 103", 3, "101"),
-    ("101 102 103", "{metered_day} 101 102 103 # and 101", 3, "101"),
-    ("101 102 103", "{metered_day} 103", 3, "103"),
-    ("1.1 1.2 2.1 2.2", "{metered_day} 400 1.1 1.2\n{metered_day} 2.1 2.2", 4, "2.1"),
+    ("101 102 103", "{day} shared 101 102 103", 3, "101"),
+    ("101 102 103", "{day} shared 101 102 103 # and 101", 3, "101"),
+    ("101 102 103", "{day} shared 103", 3, "103"),
+    ("1.1 1.2 2.1 2.2", "{day} shared 400 1.1 1.2\n{day} shared 2.1 2.2", 4, "2.1"),
   )
   advice = "a true reading can be written another way, such as 600.0 for 600"
   expect_refusal(
@@ -595,7 +567,7 @@ test "a reading that's written another way isn't taken for a name" with scenario
     No vessel is due for cleaning.
 
     """
-  log = "vessels 101 102 103\nlimits scale=8000\n{metered_day} 101.0 102 103\n"
+  log = "vessels 101 102 103\nlimits scale=8000\n{day} shared 101.0 102 103\n"
   expect_output("", log, stdout)
 }
 
@@ -617,7 +589,7 @@ test "a reading may be the name of a vessel that its line goes on to name" with 
     103  never fed, so no forecast
 
     """
-  log = "vessels 101 102 103\nlimits scale=8000\n{metered_day} 101 {each("102 101", "101 102")}\n"
+  log = "vessels 101 102 103\nlimits scale=8000\n{day} shared 101 {each("102 101", "101 102")}\n"
   expect_output("--plan 30", log, stdout)
 }
 
@@ -636,12 +608,11 @@ test "a reading may be the name of a vessel that's added later" with scenarios {
     B  scale
 
     """
-  log = "vessels A B # area=37\nlimits scale=8000\n{metered_day} 600 A B\nvessels 600\n"
+  log = "vessels A B # area=37\nlimits scale=8000\n{day} shared 600 A B\nvessels 600\n"
   expect_output("", log, stdout)
 }
 
 test "a line that's joined onto a vessels line is refused, and isn't lost" with scenarios {
-  day = "2027-01-04 day scale=0.04 silt=0.02 biofilm=0.01"
   (log, line_number, word) = each(
     ("vessels A\nlimits scale=8000\nvessels B {day} flows A=300\n", 3, "scale=0.04"),
     ("vessels A Blimits scale=8000 silt=9000\n{day} flows A=300\n", 1, "scale=8000"),
@@ -655,7 +626,7 @@ test "a cleaning that's pasted twice counts twice" with scenarios {
   log = """
     vessels A1
     limits scale=8000
-    2027-01-04 day scale=0.04 silt=0.02 biofilm=0.01 flows A1=1000
+    2027-01-04 day {analysis} flows A1=1000
     2027-01-05 clean acid 50% scale A1
     2027-01-05 clean acid 50% scale A1
 
@@ -750,7 +721,7 @@ test "the first mistake is the one that's named, and blank lines count" with sce
   log = """
     vessels A
     limits scale=8000
-    2027-01-05 day scale=0.04 silt=0.02 biofilm=0.01 flows A=100
+    2027-01-05 day {analysis} flows A=100
 
     # logged late
     2027-01-04 clean acid 50% scale A
@@ -765,8 +736,8 @@ test "raising a limit and putting it back restarts only the vessels that fell un
   log = """
     vessels A B
     limits scale=8000
-    2027-01-04 day scale=0.04 silt=0.02 biofilm=0.01 flows A=300 B=600
-    2027-03-01 day scale=0.04 silt=0.02 biofilm=0.01 flows A=10 B=10
+    2027-01-04 day {analysis} flows A=300 B=600
+    2027-03-01 day {analysis} flows A=10 B=10
     limits scale=20000
     limits scale=8000
 
@@ -795,7 +766,7 @@ test "a plan ends on 9999-12-31, and a vessel may be due on that day" with scena
   log = """
     vessels A B
     limits scale=12000
-    9999-12-29 day scale=0.04 silt=0.02 biofilm=0.01 flows A=100 B=99
+    9999-12-29 day {analysis} flows A=100 B=99
 
     """
   stdout = """
@@ -818,7 +789,7 @@ test "a plan ends on 9999-12-31, and a vessel may be due on that day" with scena
 
 test "a log from Windows is read, though its last line has no line feed" with scenarios {
   log = "\u{feff}vessels A B\r\nlimits silt=2000\r\n"
-    + "2027-01-04 day scale=0.04 silt=0.02 biofilm=0.01 flows A=200 B=200\r\n"
+    + "2027-01-04 day {analysis} flows A=200 B=200\r\n"
     + "2027-01-05 clean alkaline 50% silt,biofilm A"
   stdout = """
     Estimated deposits in mg, as of 2027-01-05
