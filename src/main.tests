@@ -71,6 +71,14 @@ test "the example's plan follows its usual report" with scenarios {
   expect_output("--plan 30", example.utf8_lossy(), stdout)
 }
 
+const readme: [u8] = embed "../README.md"
+
+test "README.md shows the example's log, report and plan" {
+  for shown in [example.utf8_lossy(), example_report, example_plan] {
+    expect readme.contains("\n{shown}```\n")
+  }
+}
+
 // Options and input
 
 test "a log that's missing" with scenarios {
