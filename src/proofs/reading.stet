@@ -61,7 +61,6 @@ proof fn first_vessel_is_misread(line: [Str], meant: Line, slip: [Str], misread:
 
   if analysis_end(line[2..]) is some(at) {
     prove slip[0] == line[0] and slip[1] == "day" and slip[2 + at] == "shared"
-    prove every i in 0..=at { slip[2..][i] == line[2..][i] }
     prove analysis_end(slip[2..]) == at
     if meant.entry is some(:event(_, :day(meant_day))) {
       prove says_shared(line[3 + at..], meant_day.flows)

@@ -18,16 +18,6 @@ internal proof fn entries_settle_season(one: Season, other: Season, entries: [En
 
   total_is_known(one, entries)
   total_is_known(other, entries)
-  prove one.limit_on(:scale) == other.limit_on(:scale)
-    and one.limit_on(:silt) == other.limit_on(:silt)
-    and one.limit_on(:biofilm) == other.limit_on(:biofilm)
-    and one.limit_on(:combined) == other.limit_on(:combined)
-  prove one.ledger.total.covers(other.ledger.total) and other.ledger.total.covers(one.ledger.total)
-  prove every name: Text {
-    one.ledger.held(name, :scale) == other.ledger.held(name, :scale)
-      and one.ledger.held(name, :silt) == other.ledger.held(name, :silt)
-      and one.ledger.held(name, :biofilm) == other.ledger.held(name, :biofilm)
-  }
 
   prove every name: Text {
     one.ledger.vessels.get(name) == other.ledger.vessels.get(name)
